@@ -1,0 +1,86 @@
+// The arithmetic of a layout. Nesting never changes an offset, so this works on a flat list of
+// leaves, of which the last counts fastest.
+
+pub type Count = Int where it >= 0
+
+// An axis that has no others inside it.
+pub data Leaf { size: Count, stride: Int }
+
+// The lowest and the highest offset of some leaves.
+pub data Bounds { low: Int, high: Int }
+
+// How many elements these leaves have.
+pub spec fn elements(leaves: [Leaf]) -> Int {
+  claim result >= 0
+
+  last = leaves.last() else return 1
+  elements(leaves[..leaves.size - 1]) * last.size
+}
+
+// How far the element at `index` is from the first one. The index is read as a number with a digit
+// for each leaf, and each digit is multiplied by its leaf's stride.
+pub spec fn travel(leaves: [Leaf], index: Int) -> Int {
+  last = leaves.last() else return 0
+  if last.size == 0 { return 0 }
+  travel(leaves[..leaves.size - 1], index / last.size) + index % last.size * last.stride
+}
+
+// Returns none if the sizes other than 0 multiply to more than an Int holds. That's so even when
+// there are no elements, so that any group of the leaves can be counted later.
+pub fn count(leaves: [Leaf]) -> Count? {
+  claim if result is some(total) { total == elements(leaves) }
+
+  var product: Count = 1, is_empty = false
+  for at, leaf in leaves {
+    invariant elements(leaves[..at]) == if is_empty { 0 } else { product }
+
+    if leaf.size == 0 { is_empty = true } else { product = try product.checked_mul(leaf.size) }
+  }
+
+  if is_empty { 0 } else { product }
+}
+
+// Works out `travel`, for leaves that have elements.
+pub fn distance(leaves: [Leaf], index: Count) -> Int {
+  claim result == travel(leaves, index)
+
+  var rest = index, total = 0
+  for at, leaf in reverse leaves {
+    invariant total + travel(leaves[..at], rest) == travel(leaves, index)
+
+    total += rest % leaf.size * leaf.stride
+    rest /= leaf.size
+  }
+
+  total
+}
+
+// Returns none if an offset doesn't fit in an Int. A leaf of size 0 is taken as one of size 1.
+pub fn bounds(start: Int, leaves: [Leaf]) -> Bounds? {
+  claim if result is some(found) {
+    every index: Count { found.low <= start + travel(leaves, index) <= found.high }
+  }
+
+  var low = start, high = start
+  for at, leaf in leaves {
+    invariant low <= start <= high
+    invariant every index: Count { low <= start + travel(leaves[..at], index) <= high }
+
+    reach = try max(leaf.size - 1, 0).checked_mul(leaf.stride)
+    if reach < 0 { low = try low.checked_add(reach) } else { high = try high.checked_add(reach) }
+  }
+
+  Bounds { low, high }
+}
+
+// Gives each size the stride that packs the elements in order, with no gaps. Returns none if there
+// are too many for an Int.
+pub fn packed(sizes: [Count]) -> List<Leaf>? {
+  var leaves = List<Leaf>(), stride = 1
+  for size in reverse sizes {
+    leaves.push(Leaf { size, stride })
+    stride = try stride.checked_mul(max(size, 1))
+  }
+
+  leaves.reversed()
+}

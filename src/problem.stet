@@ -1,0 +1,20 @@
+// Why a call was refused.
+
+pub type Problem =
+  | negative_size(size: Int)
+  | negative_offset(offset: Int)
+  | too_large
+  | wrong_rank(expected: Int, given: Int)
+  | out_of_range(index: Int, size: Int)
+
+Problem is Shown {
+  fn text(self) -> Text {
+    match self {
+      :negative_size(size) => "a size can't be negative, and one is {size}"
+      :negative_offset(offset) => "the layout would reach offset {offset}, before its storage"
+      :too_large => "the layout's size or storage doesn't fit in an Int"
+      :wrong_rank(expected, given) => "expected {expected} axes, but got {given}"
+      :out_of_range(index, size) => "{index} is out of range for a size of {size}"
+    }
+  }
+}

@@ -1,0 +1,25 @@
+// Small layouts to test with, and plain lists of offsets to compare them against.
+import layouts { Layout }
+
+pub type SmallSize = Int where 0 <= it <= 4
+pub type SmallStride = Int where -12 <= it <= 12
+pub data SmallLeaf { size: SmallSize, stride: SmallStride }
+pub type SmallLeaves = List<SmallLeaf> where it.size <= 5
+pub type Margin = Int where 0 <= it <= 3
+pub data Sample { leaves: SmallLeaves, margin: Margin }
+
+// The layout starts just far enough in for its negative strides, plus the margin.
+pub fn Sample.layout(self) -> Layout {
+  start = @margin + @leaves.sum(leaf => max(leaf.size - 1, 0) * max(-Int(leaf.stride), 0))
+  Layout(@leaves.map(leaf => Int(leaf.size)), @leaves.map(leaf => Int(leaf.stride)), start)
+}
+
+// Lists the offsets as nested loops would, with no division and none of the package's code.
+pub fn listed(layout: Layout) -> List<Int> {
+  var offsets: List<Int> = [layout.start]
+  for leaf in layout.leaves {
+    offsets = offsets.flat_map(base => List.filled_by(leaf.size, step => base + step * leaf.stride))
+  }
+
+  offsets
+}
