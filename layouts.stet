@@ -4,7 +4,10 @@
 
 pub module
 
+part src/axes
+
 import ./src/flat { elements, travel }
+import ./src/nesting { Outline }
 import ./src/problem
 
 pub type Count = flat.Count
@@ -21,7 +24,9 @@ pub type Layout {
   pub readonly size: Count,
   // One more than the highest offset, or 0 if there are no elements.
   pub readonly storage_size: Count,
-}
+  // How the leaves are grouped, with an outline for each top-level axis.
+  outlines: List<Outline>,
+} where outlines.sum(outline => outline.leaf_count) == leaves.size
   claim @size == elements(@leaves)
   // Every offset is inside the storage that the layout asks for.
   claim every index in 0..@size { 0 <= @start + travel(@leaves, index) < @storage_size }
@@ -31,19 +36,24 @@ Layout is Equal
 // The offset at an index, as the claims speak of it. `offset` is proved to return this.
 pub spec fn Layout.position(self, index: Int) -> Int { @start + travel(@leaves, index) }
 
+// Whether two layouts have the same number of elements, and the same offset at every index.
+pub spec fn Layout.has_offsets_of(self, other: Layout) -> Bool {
+  @size == other.size and every index in 0..@size { @position(index) == other.position(index) }
+}
+
 // A layout with these sizes and strides. A stride may be 0, or negative if `start` leaves room.
 pub fn Layout.new(sizes: [Int], strides: [Int], start: Int = 0) -> Layout fails Problem {
-  if strides.size != sizes.size { fail :wrong_rank(sizes.size, strides.size) }
+  check_rank(strides.size, sizes.size)
   counts = checked_sizes(sizes)
-  checked(start, List.filled_by(sizes.size, at => Leaf { size: counts[at], stride: strides[at] }))
+  unnested(start, List.filled_by(sizes.size, at => Leaf { size: counts[at], stride: strides[at] }))
 }
 
 // Packs the elements with no gaps, so that neighbors along the last axis are next to each other.
-pub fn row_major(sizes: [Int]) -> Layout fails Problem { checked(0, packed(sizes)) }
+pub fn row_major(sizes: [Int]) -> Layout fails Problem { unnested(0, packed(sizes)) }
 
 // Packs the elements with no gaps, so that neighbors along the first axis are next to each other.
 pub fn column_major(sizes: [Int]) -> Layout fails Problem {
-  checked(0, packed(sizes.reversed()).reversed())
+  unnested(0, packed(sizes.reversed()).reversed())
 }
 
 // The offset of the element at an index from 0 to `size - 1`.
@@ -56,14 +66,23 @@ pub fn Layout.offset(self, index: Int) -> Int fails Problem {
 }
 
 // Every layout is made here, so no later arithmetic on its offsets can overflow.
-fn checked(start: Int, take leaves: List<Leaf>) -> Layout fails Problem {
-  claim if succeeds { result.start == start and result.leaves == old leaves }
+fn checked(start: Int, leaves: [Leaf], outlines: [Outline]) -> Layout fails Problem {
+  claim if succeeds { result.start == start and result.leaves == leaves }
 
   size = flat.count(leaves) else fail :too_large
   bounds = flat.bounds(start, leaves) else fail :too_large
   if bounds.low < 0 { fail :negative_offset(bounds.low) }
   end = bounds.high.checked_add(1) else fail :too_large
-  Layout { start, leaves, size, storage_size: if size == 0 { 0 } else { end } }
+  Layout { start, leaves, size, storage_size: if size == 0 { 0 } else { end }, outlines }
+}
+
+// For a layout whose offsets are among those of one that exists already.
+fn derived(start: Int, leaves: [Leaf], outlines: [Outline]) -> Layout {
+  checked(start, leaves, outlines) catch _ { panic("a view fits wherever its source does") }
+}
+
+fn unnested(start: Int, leaves: [Leaf]) -> Layout fails Problem {
+  checked(start, leaves, nesting.unnested(leaves.size))
 }
 
 fn packed(sizes: [Int]) -> List<Leaf> fails Problem {
@@ -72,6 +91,10 @@ fn packed(sizes: [Int]) -> List<Leaf> fails Problem {
 
 fn checked_sizes(sizes: [Int]) -> List<Count> fails Problem {
   sizes.map(size => Count.of(size) else fail Problem.negative_size(size))
+}
+
+fn check_rank(given: Int, expected: Int) fails Problem {
+  if given != expected { fail :wrong_rank(expected, given) }
 }
 
 fn check_index(index: Int, size: Int) fails Problem {

@@ -6,6 +6,8 @@ pub type Problem =
   | too_large
   | wrong_rank(expected: Int, given: Int)
   | out_of_range(index: Int, size: Int)
+  | no_such_axis(axis: Int, rank: Int)
+  | bad_range(from: Int, to: Int, size: Int)
 
 Problem is Shown {
   fn text(self) -> Text {
@@ -15,6 +17,8 @@ Problem is Shown {
       :too_large => "the layout's size or storage doesn't fit in an Int"
       :wrong_rank(expected, given) => "expected {expected} axes, but got {given}"
       :out_of_range(index, size) => "{index} is out of range for a size of {size}"
+      :no_such_axis(axis, rank) => "there's no axis {axis} in a layout of rank {rank}"
+      :bad_range(from, to, size) => "{from}..{to} isn't a range within 0..{size}"
     }
   }
 }

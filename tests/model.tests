@@ -6,12 +6,36 @@ pub type SmallStride = Int where -12 <= it <= 12
 pub data SmallLeaf { size: SmallSize, stride: SmallStride }
 pub type SmallLeaves = List<SmallLeaf> where it.size <= 5
 pub type Margin = Int where 0 <= it <= 3
-pub data Sample { leaves: SmallLeaves, margin: Margin }
+pub type Groupings = List<(u8, u8)> where it.size <= 3
+pub data Sample { leaves: SmallLeaves, margin: Margin, groupings: Groupings }
 
 // The layout starts just far enough in for its negative strides, plus the margin.
 pub fn Sample.layout(self) -> Layout {
   start = @margin + @leaves.sum(leaf => max(leaf.size - 1, 0) * max(-Int(leaf.stride), 0))
-  Layout(@leaves.map(leaf => Int(leaf.size)), @leaves.map(leaf => Int(leaf.stride)), start)
+  var layout =
+    Layout(@leaves.map(leaf => Int(leaf.size)), @leaves.map(leaf => Int(leaf.stride)), start)
+  for (a, b) in @groupings {
+    (from, to) = pick_range(a, b, layout.rank())
+    layout = layout.grouped(from, to)
+  }
+
+  layout
+}
+
+// Turns two generated numbers into a range within 0..size.
+pub fn pick_range(a: u8, b: u8, size: Int) -> (Int, Int) {
+  from = Int(a) % (size + 1)
+  (from, from + Int(b) % (size - from + 1))
+}
+
+// All the coordinates of a shape, in the order of their indexes.
+pub fn coordinates_of(shape: [Int]) -> List<List<Int>> {
+  var all: List<List<Int>> = [[]]
+  for size in shape {
+    all = all.flat_map(outer => List.filled_by(size, last => outer + [last]))
+  }
+
+  all
 }
 
 // Lists the offsets as nested loops would, with no division and none of the package's code.

@@ -1,0 +1,94 @@
+// Taking a layout apart into its axes, and putting axes together.
+part of layouts
+
+// One top-level axis, while a layout is being rearranged.
+type Axis { leaves: List<Leaf>, outline: Outline }
+
+// The number of top-level axes.
+pub fn Layout.rank(self) -> Int { @outlines.size }
+
+// The size of each top-level axis.
+pub fn Layout.shape(self) -> List<Int> { @axes().map(axis => size_of(axis.leaves)) }
+
+// The offset of the element at one coordinate for each top-level axis. The coordinate of a nested
+// axis is an index into it.
+pub fn Layout.at(self, coordinates: [Int]) -> Int fails Problem {
+  check_rank(coordinates.size, @rank())
+
+  var offset = @start, first = 0
+  for at, coordinate in coordinates {
+    leaves = @leaves[first..first + @outlines[at].leaf_count]
+    first += leaves.size
+
+    // Most axes are one leaf, which needs no division.
+    if leaves is [leaf] {
+      check_index(coordinate, leaf.size)
+      offset += coordinate * leaf.stride
+    } else {
+      check_index(coordinate, size_of(leaves))
+      offset += flat.distance(leaves, coordinate)
+    }
+  }
+
+  offset
+}
+
+// The elements along one axis, with every other coordinate at 0. If that axis is nested, the
+// result's axes are its members.
+pub fn Layout.axis(self, axis: Int) -> Layout fails Problem {
+  check_axis(axis, @rank())
+  @axes()[axis].layout(@start)
+}
+
+// Makes each of these layouts one axis of a new one, whose offsets are sums of theirs.
+pub fn nest(parts: [Layout]) -> Layout fails Problem {
+  var start = 0
+  for part in parts { start = start.checked_add(part.start) else fail :too_large }
+  assembled(start, parts.map(part => part.as_axis()))
+}
+
+// Nests the axes in `from..to` inside a single axis. No offset changes.
+pub fn Layout.grouped(self, from: Int, to: Int) -> Layout fails Problem {
+  claim if succeeds { result.has_offsets_of(self) }
+
+  check_range(from, to, @rank())
+  inside = nesting.group(@outlines[from..to])
+  Layout { ..self, outlines: @outlines[..from] + [inside] + @outlines[to..] }
+}
+
+// Makes every leaf a top-level axis. No offset changes.
+pub fn Layout.flattened(self) -> Layout {
+  claim result.has_offsets_of(self)
+
+  Layout { ..self, outlines: nesting.unnested(@leaves.size) }
+}
+
+fn Layout.axes(self) -> List<Axis> {
+  var axes = List<Axis>(), first = 0
+  for outline in @outlines {
+    axes.push(Axis { leaves: @leaves[first..first + outline.leaf_count], outline })
+    first += outline.leaf_count
+  }
+
+  axes
+}
+
+fn Layout.as_axis(self) -> Axis { Axis { leaves: @leaves, outline: nesting.group(@outlines) } }
+
+fn Axis.layout(self, start: Int) -> Layout { derived(start, @leaves, @outline.members()) }
+
+fn assembled(start: Int, axes: [Axis]) -> Layout fails Problem {
+  checked(start, axes.flat_map(axis => axis.leaves), axes.map(axis => axis.outline))
+}
+
+fn size_of(leaves: [Leaf]) -> Int {
+  flat.count(leaves) else panic("a part of a layout has no more elements than an Int holds")
+}
+
+fn check_axis(axis: Int, rank: Int) fails Problem {
+  if not (0 <= axis < rank) { fail :no_such_axis(axis, rank) }
+}
+
+fn check_range(from: Int, to: Int, size: Int) fails Problem {
+  if not (0 <= from <= to <= size) { fail :bad_range(from, to, size) }
+}
