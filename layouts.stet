@@ -4,10 +4,11 @@
 
 pub module
 
-part src/axes
+part src/axes, src/notation
 
+import scan
 import ./src/flat { elements, travel }
-import ./src/nesting { Outline }
+import ./src/nesting { Mark, Outline }
 import ./src/problem
 
 pub type Count = flat.Count
@@ -43,9 +44,7 @@ pub spec fn Layout.has_offsets_of(self, other: Layout) -> Bool {
 
 // A layout with these sizes and strides. A stride may be 0, or negative if `start` leaves room.
 pub fn Layout.new(sizes: [Int], strides: [Int], start: Int = 0) -> Layout fails Problem {
-  check_rank(strides.size, sizes.size)
-  counts = checked_sizes(sizes)
-  unnested(start, List.filled_by(sizes.size, at => Leaf { size: counts[at], stride: strides[at] }))
+  unnested(start, paired(sizes, strides))
 }
 
 // Packs the elements with no gaps, so that neighbors along the last axis are next to each other.
@@ -83,6 +82,12 @@ fn derived(start: Int, leaves: [Leaf], outlines: [Outline]) -> Layout {
 
 fn unnested(start: Int, leaves: [Leaf]) -> Layout fails Problem {
   checked(start, leaves, nesting.unnested(leaves.size))
+}
+
+fn paired(sizes: [Int], strides: [Int]) -> List<Leaf> fails Problem {
+  check_rank(strides.size, sizes.size)
+  counts = checked_sizes(sizes)
+  List.filled_by(sizes.size, at => Leaf { size: counts[at], stride: strides[at] })
 }
 
 fn packed(sizes: [Int]) -> List<Leaf> fails Problem {

@@ -11,8 +11,10 @@ pub fn unnested(rank: Size) -> List<Outline> { List.filled(rank, Outline {}) }
 
 // Makes one axis of several. A lone axis needs no brackets.
 pub fn group(axes: [Outline]) -> Outline {
-  if axes is [only] { return only }
+  if axes is [only] { only } else { bracketed(axes) }
+}
 
+pub fn bracketed(axes: [Outline]) -> Outline {
   var marks: List<Mark> = [:open]
   for axis in axes { marks.extend(axis.marks) }
   marks.push(:close)

@@ -8,6 +8,8 @@ pub type Problem =
   | out_of_range(index: Int, size: Int)
   | no_such_axis(axis: Int, rank: Int)
   | bad_range(from: Int, to: Int, size: Int)
+  | bad_notation(at: Int, expected: Text)
+  | different_nesting
 
 Problem is Shown {
   fn text(self) -> Text {
@@ -19,6 +21,8 @@ Problem is Shown {
       :out_of_range(index, size) => "{index} is out of range for a size of {size}"
       :no_such_axis(axis, rank) => "there's no axis {axis} in a layout of rank {rank}"
       :bad_range(from, to, size) => "{from}..{to} isn't a range within 0..{size}"
+      :bad_notation(at, expected) => "expected {expected} at byte {at}"
+      :different_nesting => "the shape and the strides aren't nested the same way"
     }
   }
 }
