@@ -4,10 +4,11 @@
 
 pub module
 
-part src/axes, src/notation
+part src/axes, src/merging, src/notation
 
 import scan
-import ./src/flat { elements, travel }
+import ./src/flat { agree, elements, travel }
+import ./src/lemmas
 import ./src/nesting { Mark, Outline }
 import ./src/problem
 

@@ -1,6 +1,8 @@
 // The arithmetic of a layout. Nesting never changes an offset, so this works on a flat list of
 // leaves, of which the last counts fastest.
 
+import ./lemmas
+
 pub type Count = Int where it >= 0
 
 // An axis that has no others inside it.
@@ -23,6 +25,12 @@ pub spec fn travel(leaves: [Leaf], index: Int) -> Int {
   last = leaves.last() else return 0
   if last.size == 0 { return 0 }
   travel(leaves[..leaves.size - 1], index / last.size) + index % last.size * last.stride
+}
+
+// Whether two lists of leaves describe the same elements in the same order.
+pub spec fn agree(a: [Leaf], b: [Leaf]) -> Bool {
+  elements(a) == elements(b)
+    and (elements(a) == 0 or every index: Count { travel(a, index) == travel(b, index) })
 }
 
 // Returns none if the sizes other than 0 multiply to more than an Int holds. That's so even when
@@ -83,4 +91,47 @@ pub fn packed(sizes: [Count]) -> List<Leaf>? {
   }
 
   leaves.reversed()
+}
+
+// Drops the leaves of size 1, and joins each leaf with the next if it steps to where that one would
+// go next. Leaves with no elements become a single one.
+pub fn merged(leaves: [Leaf]) -> List<Leaf> {
+  claim agree(result, leaves)
+
+  if count(leaves) == 0 { return [Leaf { size: 0, stride: 0 }] }
+
+  var out = List<Leaf>()
+  for at, leaf in leaves {
+    invariant agree(out, leaves[..at])
+
+    proof lemmas.joined_agree(leaves[..at], [leaf], out, [leaf])
+    prove leaves[..at] + [leaf] == leaves[..at + 1]
+    push_merged(edit out, leaf)
+  }
+
+  out
+}
+
+fn push_merged(edit leaves: List<Leaf>, leaf: Leaf) {
+  claim agree(leaves, old leaves + [leaf])
+
+  if leaf.size == 1 { return }
+  if leaves.last() is some(slow) and leaf.size.checked_mul(leaf.stride) == slow.stride {
+    whole = Leaf { size: slow.size * leaf.size, stride: leaf.stride }
+    spec rest = leaves[..leaves.size - 1]
+    proof lemmas.pair_agrees(slow, leaf, whole)
+    proof lemmas.joined_agree(rest, [slow, leaf], rest, [whole])
+    prove rest + [slow, leaf] == leaves + [leaf]
+    leaves[leaves.size - 1] = whole
+    prove leaves == rest + [whole]
+  } else {
+    leaves.push(leaf)
+  }
+}
+
+// Spells an axis with one element as a leaf, and not as empty brackets.
+pub fn at_least_one(take leaves: List<Leaf>) -> List<Leaf> {
+  claim agree(result, old leaves)
+
+  if leaves.is_empty() { [Leaf { size: 1, stride: 0 }] } else { leaves }
 }

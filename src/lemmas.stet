@@ -1,0 +1,63 @@
+// Facts about `elements` and `travel` that the proofs share. Nothing here is compiled.
+import ./flat { Count, Leaf, agree, elements, travel }
+
+// An index into two lists of leaves is an index into each.
+pub proof fn travel_of_joined(slow: [Leaf], fast: [Leaf], index: Count) {
+  require elements(fast) > 0
+  claim travel(slow + fast, index) == travel(slow, index / elements(fast)) + travel(fast, index)
+
+  if fast.last() is some(last) {
+    rest = fast[..fast.size - 1]
+    prove last.size > 0 and elements(rest) > 0
+    prove (slow + fast)[..slow.size + rest.size] == slow + rest
+    travel_of_joined(slow, rest, index / last.size)
+    divide_twice(index, last.size, elements(rest))
+  }
+}
+
+pub proof fn elements_of_joined(slow: [Leaf], fast: [Leaf]) {
+  claim elements(slow + fast) == elements(slow) * elements(fast)
+
+  if fast.size > 0 {
+    prove (slow + fast)[..slow.size + fast.size - 1] == slow + fast[..fast.size - 1]
+    elements_of_joined(slow, fast[..fast.size - 1])
+  }
+}
+
+// Lists of leaves can be replaced piece by piece.
+pub proof fn joined_agree(slow: [Leaf], fast: [Leaf], new_slow: [Leaf], new_fast: [Leaf]) {
+  require agree(new_slow, slow), agree(new_fast, fast)
+  claim agree(new_slow + new_fast, slow + fast)
+
+  elements_of_joined(slow, fast)
+  elements_of_joined(new_slow, new_fast)
+  if elements(slow) > 0 and elements(fast) > 0 {
+    prove every index: Count {
+      travel(new_slow + new_fast, index) == travel(slow + fast, index)
+    } by {
+      travel_of_joined(slow, fast, index)
+      travel_of_joined(new_slow, new_fast, index)
+      prove 0 <= index / elements(fast) <= index
+    }
+  }
+}
+
+// Two leaves are as good as one, if the slow one steps to where the fast one would go next.
+pub proof fn pair_agrees(slow: Leaf, fast: Leaf, whole: Leaf) {
+  require whole.size == slow.size * fast.size, whole.stride == fast.stride
+  require slow.stride == fast.size * fast.stride
+  claim agree([whole], [slow, fast])
+
+  if whole.size > 0 {
+    prove every index: Count { travel([whole], index) == travel([slow, fast], index) } by {
+      divide_twice(index, fast.size, slow.size)
+      prove travel([slow], index / fast.size) == index / fast.size % slow.size * slow.stride
+    }
+  }
+}
+
+proof fn divide_twice(n: Int, a: Int, b: Int) {
+  require n >= 0, a > 0, b > 0
+  claim n / a / b == n / (a * b)
+  claim n % (a * b) == n / a % b * a + n % a
+}

@@ -1,0 +1,36 @@
+// Describing the same offsets with fewer leaves.
+part of layouts
+
+// The flat layout with the fewest leaves that has this one's offset at every index.
+pub fn Layout.merged(self) -> Layout {
+  claim result.has_offsets_of(self)
+
+  leaves = flat.merged(@leaves)
+  Layout { ..self, leaves, outlines: nesting.unnested(leaves.size) }
+}
+
+// Merges leaves only inside each top-level axis, so that the shape and the coordinates stay.
+pub fn Layout.merged_within_axes(self) -> Layout {
+  claim result.has_offsets_of(self)
+
+  var leaves = List<Leaf>(), outlines = List<Outline>(), first = 0
+  for at, outline in @outlines {
+    invariant first == @outlines[..at].sum(done => done.leaf_count)
+    invariant first <= @leaves.size and agree(leaves, @leaves[..first])
+
+    axis = @leaves[first..first + outline.leaf_count]
+    fewer = flat.at_least_one(flat.merged(axis))
+    proof lemmas.joined_agree(@leaves[..first], axis, leaves, fewer)
+    prove @leaves[..first] + axis == @leaves[..first + axis.size]
+    leaves.extend(fewer)
+    outlines.push(nesting.group(nesting.unnested(fewer.size)))
+    first += axis.size
+  }
+
+  Layout { ..self, leaves, outlines }
+}
+
+// Whether the elements follow one another in storage, in the order of their indexes.
+pub fn Layout.is_contiguous(self) -> Bool {
+  @size <= 1 or (flat.merged(@leaves) is [only] and only.stride == 1)
+}
