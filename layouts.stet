@@ -4,9 +4,10 @@
 
 pub module
 
-part src/axes, src/merging, src/notation
+part src/axes, src/composing, src/merging, src/notation
 
 import scan
+import ./src/chain
 import ./src/flat { agree, elements, travel }
 import ./src/lemmas
 import ./src/nesting { Mark, Outline }
@@ -78,6 +79,8 @@ fn checked(start: Int, leaves: [Leaf], outlines: [Outline]) -> Layout fails Prob
 
 // For a layout whose offsets are among those of one that exists already.
 fn derived(start: Int, leaves: [Leaf], outlines: [Outline]) -> Layout {
+  claim result.start == start and result.leaves == leaves
+
   checked(start, leaves, outlines) catch _ { panic("a view fits wherever its source does") }
 }
 

@@ -33,6 +33,10 @@ pub spec fn agree(a: [Leaf], b: [Leaf]) -> Bool {
     and (elements(a) == 0 or every index: Count { travel(a, index) == travel(b, index) })
 }
 
+pub spec fn same_sizes(a: [Leaf], b: [Leaf]) -> Bool {
+  a.size == b.size and every at in 0..a.size { a[at].size == b[at].size }
+}
+
 // Returns none if the sizes other than 0 multiply to more than an Int holds. That's so even when
 // there are no elements, so that any group of the leaves can be counted later.
 pub fn count(leaves: [Leaf]) -> Count? {

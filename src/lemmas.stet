@@ -1,5 +1,5 @@
 // Facts about `elements` and `travel` that the proofs share. Nothing here is compiled.
-import ./flat { Count, Leaf, agree, elements, travel }
+import ./flat { Count, Leaf, agree, elements, same_sizes, travel }
 
 // An index into two lists of leaves is an index into each.
 pub proof fn travel_of_joined(slow: [Leaf], fast: [Leaf], index: Count) {
@@ -54,6 +54,30 @@ pub proof fn pair_agrees(slow: Leaf, fast: Leaf, whole: Leaf) {
       prove travel([slow], index / fast.size) == index / fast.size % slow.size * slow.stride
     }
   }
+}
+
+// Scaling and adding the strides scales and adds the offsets.
+pub proof fn travel_is_linear(sum: [Leaf], x: Int, a: [Leaf], y: Int, b: [Leaf]) {
+  require same_sizes(a, sum), same_sizes(b, sum)
+  require every at in 0..sum.size {
+    sum[at].size == 1 or sum[at].stride == x * a[at].stride + y * b[at].stride
+  }
+
+  claim every index: Count {
+    travel(sum, index) == x * travel(a, index) + y * travel(b, index)
+  }
+
+  if sum.size > 0 {
+    last = sum.size - 1
+    travel_is_linear(sum[..last], x, a[..last], y, b[..last])
+  }
+}
+
+pub proof fn same_sizes_same_elements(a: [Leaf], b: [Leaf]) {
+  require same_sizes(a, b)
+  claim elements(a) == elements(b)
+
+  if a.size > 0 { same_sizes_same_elements(a[..a.size - 1], b[..b.size - 1]) }
 }
 
 proof fn divide_twice(n: Int, a: Int, b: Int) {

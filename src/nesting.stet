@@ -21,6 +21,26 @@ pub fn bracketed(axes: [Outline]) -> Outline {
   Outline { marks, leaf_count: axes.sum(axis => axis.leaf_count) }
 }
 
+// Replaces each leaf with a group of as many leaves as its entry in `counts` says.
+pub fn refined(axes: [Outline], counts: [Size]) -> List<Outline> {
+  var outlines = List<Outline>(), next = 0
+  for axis in axes {
+    var marks = List<Mark>()
+    for mark in axis.marks {
+      if mark == :leaf {
+        marks.extend(group(unnested(counts[next])).marks)
+        next += 1
+      } else {
+        marks.push(mark)
+      }
+    }
+
+    outlines.push(Outline.of(marks))
+  }
+
+  outlines
+}
+
 // The axes inside this one's brackets, or just itself if it's a leaf.
 pub fn Outline.members(self) -> List<Outline> {
   if @marks.size == 1 { return [self] }

@@ -10,6 +10,7 @@ pub type Problem =
   | bad_range(from: Int, to: Int, size: Int)
   | bad_notation(at: Int, expected: Text)
   | different_nesting
+  | not_strided
 
 Problem is Shown {
   fn text(self) -> Text {
@@ -23,6 +24,7 @@ Problem is Shown {
       :bad_range(from, to, size) => "{from}..{to} isn't a range within 0..{size}"
       :bad_notation(at, expected) => "expected {expected} at byte {at}"
       :different_nesting => "the shape and the strides aren't nested the same way"
+      :not_strided => "no sizes and strides were found that give exactly those offsets"
     }
   }
 }

@@ -47,3 +47,18 @@ pub fn listed(layout: Layout) -> List<Int> {
 
   offsets
 }
+
+// Whether any sizes and strides give these offsets, by trying every size for the fastest leaf.
+pub fn is_strided(offsets: [Int]) -> Bool {
+  if offsets.size <= 1 { return true }
+
+  stride = offsets[1] - offsets[0]
+  for size in 2..=offsets.size {
+    if offsets.size % size != 0 { continue }
+    firsts = List.filled_by(offsets.size / size, row => offsets[row * size])
+    rebuilt = firsts.flat_map(first => List.filled_by(size, step => first + step * stride))
+    if rebuilt == offsets and is_strided(firsts) { return true }
+  }
+
+  false
+}

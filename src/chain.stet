@@ -1,0 +1,94 @@
+// The heart of composition: using the offsets of inner leaves as indexes into outer ones.
+//
+// An index into the outer leaves is a number with a digit for each of them. As long as no step of
+// an inner leaf carries from one digit to the next, each step moves every digit by a fixed amount,
+// and so moves the offset by a fixed stride. `cut` splits an inner leaf where it would carry, and
+// `chain` works out the strides, or refuses if a carry is left.
+import ./flat { Count, Leaf, agree, elements, same_sizes, travel }
+import ./lemmas
+
+pub data Chained { start: Int, leaves: List<Leaf> }
+
+// Returns leaves with the inner sizes, whose offsets are the outer ones at the inner offsets. The
+// inner offsets have to be indexes of the outer leaves, which should be merged.
+pub fn chain(outer: [Leaf], start: Count, inner: [Leaf]) -> Chained? {
+  claim terminates
+  claim if result is some(both) {
+    same_sizes(both.leaves, inner) and every index: Count {
+      if start + travel(inner, index) >= 0 {
+        both.start + travel(both.leaves, index) == travel(outer, start + travel(inner, index))
+      }
+    }
+  }
+
+  fastest = outer.last() else {
+    still = inner.map(leaf => Leaf { ..leaf, stride: 0 })
+    proof lemmas.travel_is_linear(still, 0, inner, 0, inner)
+    return Chained { start: 0, leaves: still }
+  }
+
+  // Each inner offset is taken apart into its last digit and the number that the others make.
+  radix = fastest.size
+  digit = inner.map(leaf => Leaf { ..leaf, stride: step(start, leaf) % radix - start % radix })
+  others = inner.map(leaf => Leaf { ..leaf, stride: step(start, leaf) / radix - start / radix })
+  range = try flat.bounds(start % radix, digit)
+  if range.low < 0 or range.high >= radix { return none }
+
+  // allow(deep-input): each merged leaf at least doubles the size, so there are fewer than 64.
+  slower = try chain(outer[..outer.size - 1], start / radix, others)
+  leaves = List.filled_by(inner.size, at => Leaf {
+    size: inner[at].size,
+    stride: slower.leaves[at].stride + digit[at].stride * fastest.stride,
+  })
+
+  proof lemmas.travel_is_linear(inner, radix, others, 1, digit)
+  proof lemmas.travel_is_linear(leaves, 1, slower.leaves, fastest.stride, digit)
+  Chained { start: slower.start + start % radix * fastest.stride, leaves }
+}
+
+// Splits an inner leaf into pieces, none of which carries when it's walked alone from `start`.
+// Returns none if a carry comes at a point that doesn't divide the leaf evenly.
+pub fn cut(outer: [Leaf], start: Count, leaf: Leaf) -> List<Leaf>? {
+  claim if result is some(pieces) { agree(pieces, [leaf]) }
+
+  var rest = leaf, pieces = List<Leaf>()
+  loop {
+    invariant agree([rest] + pieces, [leaf])
+    decreases rest.size
+
+    size = straight_run(outer, start, rest)
+    if size == rest.size { return [rest] + pieces }
+    if size < 2 or rest.size % size != 0 { return none }
+
+    fast = Leaf { size, stride: rest.stride }
+    slow = Leaf { size: rest.size / size, stride: rest.stride * size }
+    proof lemmas.pair_agrees(slow, fast, rest)
+    proof lemmas.joined_agree([rest], pieces, [slow, fast], pieces)
+    prove [slow, fast] + pieces == [slow] + ([fast] + pieces)
+    pieces = [fast] + pieces
+    rest = slow
+  }
+}
+
+// How many of a leaf's elements come before the first carry.
+fn straight_run(outer: [Leaf], start: Count, leaf: Leaf) -> Int {
+  var run: Int = leaf.size, here = start, next = step(start, leaf)
+  for each in reverse outer {
+    digit = here % each.size
+    change = next % each.size - digit
+    if change != 0 {
+      room = if change > 0 { each.size - 1 - digit } else { digit }
+      run = min(run, room / change.abs() + 1)
+    }
+
+    here /= each.size
+    next /= each.size
+  }
+
+  run
+}
+
+// Where one step along a leaf leads. A leaf of size 1 takes no step, and may have any stride.
+fn step(start: Count, leaf: Leaf) -> Count {
+  if leaf.size == 1 { start } else { start + leaf.stride }
+}

@@ -1,0 +1,96 @@
+import layouts { Layout, Problem, parse, row_major }
+import random
+import ./model { Sample, coordinates_of, is_strided, listed }
+
+fn composed(outer: Str, inner: Str) -> Text { "{parse(outer).compose(parse(inner))}" }
+
+// The first three are the examples in CuTe's documentation, with their axes reversed.
+test composed {
+  "(2,6):(2,8)", "(3,4):(1,3)"      => "(3,(2,2)):(8,(2,24))"
+  "20:2", "(4,5):(1,4)"             => "(4,5):(2,8)"
+  "(2,10):(4,16)", "(4,5):(5,1)"    => "((2,2),5):((4,80),16)"
+  "(4,4):(10,1)", "4:5"             => "4:11"
+  "(4,4):(10,1)", "4:3+3"           => "4:9+3"
+  "(2,3):(1,2)", "6:-1+5"           => "((2,3)):((-1,-2))+5"
+  "(2,3):(1,2)+7", "(4,1):(0,99)+4" => "(4,1):(0,0)+10"
+  "(2,3):(1,2)", "(0,50):(1,1)"     => "(0,50):(0,0)"
+}
+
+test "a composition that can't be exact is refused" {
+  expect composed("(2,3):(1,2)", "4:1") fails :not_strided
+  expect composed("6:1", "4:2") fails :out_of_range(6, 6)
+  expect composed("0:1", "1:1") fails :out_of_range(0, 0)
+
+  // Each inner leaf composes alone, but together they carry into the next row.
+  expect composed("(2,2):(10,1)", "(2,2):(1,1)") fails :not_strided
+}
+
+test "a composition gives what its parts give in turn" (a: Sample, b: Sample) {
+  _ = composes(a.layout(), b.layout())
+}
+
+test "so do compositions that are picked to stay in range" (seed: u32) {
+  var rng = random.new(seed), accepted = 0
+  for _ in 0..300 {
+    outer = draw(edit rng, 1 + rng.below(4), 6, 30)
+    inner = draw(edit rng, 1 + rng.below(3), 4, 1 + outer.size / 4)
+    if composes(outer, inner) { accepted += 1 }
+  }
+
+  expect accepted > 30
+}
+
+test "with two outer leaves, a composition is only refused if no layout would do" {
+  outer = Layout([each(2, 3, 4), each(2, 3, 4, 6)], each([1, 7], [0, 1], [1, 0], [9, -1]), 5)
+  offsets = listed(outer)
+  for point in coordinates_of([outer.size, 6, 13, 3, 5]) {
+    inner = Layout([point[1] + 1, point[3] + 1], [point[2] - 6, point[4] - 2], point[0]) catch _ {
+      continue
+    }
+
+    if inner.storage_size > outer.size { continue }
+
+    // A layout of this shape is the sum of a layout for each axis.
+    wanted = listed(inner).map(index => offsets[index])
+    down = listed(inner.axis(0)).map(index => offsets[index])
+    across = listed(inner.axis(1)).map(index => offsets[index])
+    sums = down.flat_map(first => across.map(offset => first + offset - wanted[0]))
+    expect composes(outer, inner) == (sums == wanted and is_strided(down) and is_strided(across))
+  }
+}
+
+test "huge layouts compose without a visit to their elements" {
+  side = 1 << 31
+  transposed = Layout([side, side], [1, side])
+  expect transposed.compose(transposed) == row_major([side, side])
+
+  most = Int.max_value()
+  backward = Layout([most], [-1], most - 1)
+  expect backward.compose(backward) == row_major([most])
+  expect backward.compose(Layout([1], [Int.min_value()], 3)) == Layout([1], [0], most - 4)
+}
+
+// Checks a composition against the lists of offsets, and returns whether it was accepted.
+fn composes(outer: Layout, inner: Layout) -> Bool {
+  both = outer.compose(inner) catch problem {
+    expect problem is :not_strided | :out_of_range(_, _)
+    expect (problem is :out_of_range(_, _)) == listed(inner).any(index => index >= outer.size)
+    return false
+  }
+
+  offsets = listed(outer)
+  expect listed(both) == listed(inner).map(index => offsets[index])
+  expect both.shape() == inner.shape()
+  true
+}
+
+fn draw(edit rng: random.Rng, rank: Int, max_size: Int, max_stride: Int) -> Layout {
+  var sizes = List<Int>(), strides = List<Int>(), start = rng.below(2)
+  for at in 0..rank {
+    sizes.push(1 + rng.below(max_size))
+    strides.push(rng.below(2 * max_stride + 1) - max_stride)
+    start += (sizes[at] - 1) * max(-strides[at], 0)
+  }
+
+  Layout(sizes, strides, start)
+}
