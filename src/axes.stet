@@ -81,6 +81,11 @@ fn assembled(start: Int, axes: [Axis]) -> Layout fails Problem {
   checked(start, axes.flat_map(axis => axis.leaves), axes.map(axis => axis.outline))
 }
 
+// For axes whose offsets are among those of a layout that exists already.
+fn rearranged(start: Int, axes: [Axis]) -> Layout {
+  derived(start, axes.flat_map(axis => axis.leaves), axes.map(axis => axis.outline))
+}
+
 fn size_of(leaves: [Leaf]) -> Int {
   flat.count(leaves) else panic("a part of a layout has no more elements than an Int holds")
 }

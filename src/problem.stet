@@ -11,6 +11,8 @@ pub type Problem =
   | bad_notation(at: Int, expected: Text)
   | different_nesting
   | not_strided
+  | not_positive(number: Int)
+  | repeated_axis(axis: Int)
 
 Problem is Shown {
   fn text(self) -> Text {
@@ -25,6 +27,8 @@ Problem is Shown {
       :bad_notation(at, expected) => "expected {expected} at byte {at}"
       :different_nesting => "the shape and the strides aren't nested the same way"
       :not_strided => "no sizes and strides were found that give exactly those offsets"
+      :not_positive(number) => "expected a number of at least 1, but got {number}"
+      :repeated_axis(axis) => "axis {axis} is listed twice"
     }
   }
 }
