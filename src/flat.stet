@@ -22,6 +22,8 @@ pub spec fn elements(leaves: [Leaf]) -> Int {
 // How far the element at `index` is from the first one. The index is read as a number with a digit
 // for each leaf, and each digit is multiplied by its leaf's stride.
 pub spec fn travel(leaves: [Leaf], index: Int) -> Int {
+  claim if index == 0 { result == 0 }
+
   last = leaves.last() else return 0
   if last.size == 0 { return 0 }
   travel(leaves[..leaves.size - 1], index / last.size) + index % last.size * last.stride

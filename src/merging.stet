@@ -32,5 +32,9 @@ pub fn Layout.merged_within_axes(self) -> Layout {
 
 // Whether the elements follow one another in storage, in the order of their indexes.
 pub fn Layout.is_contiguous(self) -> Bool {
+  claim if result {
+    every index in 0..@size { @position(index) == @start + index }
+  }
+
   @size <= 1 or (flat.merged(@leaves) is [only] and only.stride == 1)
 }

@@ -13,6 +13,10 @@ pub type Problem =
   | not_strided
   | not_positive(number: Int)
   | repeated_axis(axis: Int)
+  | not_one_to_one
+  | tangled
+  | not_a_tile
+  | does_not_divide(tile: Int, size: Int)
 
 Problem is Shown {
   fn text(self) -> Text {
@@ -29,6 +33,10 @@ Problem is Shown {
       :not_strided => "no sizes and strides were found that give exactly those offsets"
       :not_positive(number) => "expected a number of at least 1, but got {number}"
       :repeated_axis(axis) => "axis {axis} is listed twice"
+      :not_one_to_one => "the layout doesn't use each offset below its size exactly once"
+      :tangled => "the layout's axes overlap or cross in storage"
+      :not_a_tile => "copies of the layout can't fill storage from 0 without gaps or overlaps"
+      :does_not_divide(tile, size) => "a tile that spans {tile} doesn't divide {size}"
     }
   }
 }

@@ -62,3 +62,19 @@ pub fn is_strided(offsets: [Int]) -> Bool {
 
   false
 }
+
+pub fn counting(size: Int) -> List<Int> { List.filled_by(size, index => index) }
+
+// A layout with the sample's sizes that uses each offset below its size once. The sample's strides
+// decide the order of the axes, and which are flipped.
+pub fn Sample.shuffled(self) -> Layout {
+  var strides = List.filled(@leaves.size, 0), start = 0, next = 1
+  for at in counting(@leaves.size).sorted_by(each => Int(@leaves[each].stride).abs()) {
+    leaf = @leaves[at]
+    strides[at] = if leaf.stride < 0 { -next } else { next }
+    if leaf.stride < 0 { start += max(leaf.size - 1, 0) * next }
+    next *= max(leaf.size, 1)
+  }
+
+  Layout(@leaves.map(leaf => Int(leaf.size)), strides, start)
+}

@@ -1,0 +1,113 @@
+// Reading a layout from the side of its storage: which index is at an offset, and which offsets
+// are left free.
+part of layouts
+
+// A leaf, walked toward higher offsets. One step adds `stride` to the offset, and `weight` to the
+// index.
+type Rung { size: Count, stride: Int, weight: Int }
+
+// The leaves that have more than one element, from the smallest stride to the largest, with the
+// offset and the index of the lowest element.
+type Ladder { rungs: List<Rung>, offset: Int, index: Int }
+
+// The layout that takes each offset back to its index. It's refused unless this one uses each
+// offset from 0 to `size - 1` exactly once. For a layout with gaps, see `index_of`.
+pub fn Layout.inverse(self) -> Layout fails Problem {
+  claim if succeeds { result.size == @size }
+  claim if succeeds {
+    every index in 0..@size { result.position(@position(index)) == index }
+  }
+
+  if @size == 0 { return self }
+
+  ladder = @ladder()
+  if ladder.offset != 0 { fail :not_one_to_one }
+  var leaves = List<Leaf>(), covered = 1
+  for rung in ladder.rungs {
+    if rung.stride != covered { fail :not_one_to_one }
+    leaves.push(Leaf { size: rung.size, stride: rung.weight })
+    covered *= rung.size
+  }
+
+  inverse = derived(ladder.index, leaves.reversed(), nesting.unnested(leaves.size))
+  if inverse.size != @size or not inverse.undoes(self) { panic("the inverse is wrong") }
+  inverse
+}
+
+// The index of the element at an offset, or none if no element is there. It's refused unless each
+// stride steps past all that the smaller ones reach, as it does in any slice of a packed array.
+pub fn Layout.index_of(self, offset: Int) -> Int? fails Problem {
+  if @size == 0 { return none }
+
+  ladder = @ladder()
+  var reach = 0
+  for rung in ladder.rungs {
+    if rung.stride <= reach { fail :tangled }
+    reach += (rung.size - 1) * rung.stride
+  }
+
+  if offset < ladder.offset { return none }
+  var rest = offset - ladder.offset, index = ladder.index
+  for rung in reverse ladder.rungs {
+    steps = rest / rung.stride
+    if steps >= rung.size { return none }
+    rest %= rung.stride
+    index += steps * rung.weight
+  }
+
+  if rest == 0 { index } else { none }
+}
+
+// Where to put copies of this layout so that they use each offset from 0 to `total - 1` exactly
+// once. The places are in rising order.
+pub fn Layout.complement(self, total: Int) -> Layout fails Problem {
+  if total < 0 { fail :negative_size(total) }
+
+  (gaps, period) = @gaps()
+  if total % period != 0 { fail :does_not_divide(period, total) }
+  places = flat.merged([Leaf { size: total / period, stride: period }] + gaps)
+  unnested(0, flat.at_least_one(places))
+}
+
+// The places of the copies that fill this layout's own gaps, and the size of the block they make.
+fn Layout.gaps(self) -> (List<Leaf>, Int) fails Problem {
+  ladder = @ladder()
+  if @size == 0 or ladder.offset != 0 { fail :not_a_tile }
+
+  var gaps = List<Leaf>(), period = 1
+  for rung in ladder.rungs {
+    if rung.stride == 0 or rung.stride % period != 0 { fail :not_a_tile }
+    gaps.push(Leaf { size: rung.stride / period, stride: period })
+    period = rung.stride.checked_mul(rung.size) else fail :too_large
+  }
+
+  (gaps.reversed(), period)
+}
+
+fn Layout.ladder(self) -> Ladder {
+  var ladder = Ladder { rungs: [], offset: @start, index: 0 }, weight = 1
+  for leaf in reverse @leaves {
+    if leaf.size <= 1 { continue }
+    if leaf.stride < 0 {
+      ladder.offset += (leaf.size - 1) * leaf.stride
+      ladder.index += (leaf.size - 1) * weight
+      ladder.rungs.push(Rung { size: leaf.size, stride: -leaf.stride, weight: -weight })
+    } else {
+      ladder.rungs.push(Rung { size: leaf.size, stride: leaf.stride, weight })
+    }
+
+    weight *= leaf.size
+  }
+
+  ladder.rungs.sort_by(rung => rung.stride)
+  ladder
+}
+
+fn Layout.undoes(self, other: Layout) -> Bool {
+  claim if result {
+    every index in 0..other.size { @position(other.position(index)) == index }
+  }
+
+  both = @compose(other) catch _ { return false }
+  both.start == 0 and both.is_contiguous()
+}

@@ -1,0 +1,105 @@
+import layouts { Layout, nest, parse, row_major }
+import ./model { Sample, counting, listed }
+
+expect parse("(2,3):(1,2)").inverse() == parse("(3,2):(1,3)")
+expect parse("(2,3):(-3,1)+3").inverse() == parse("(2,3):(-3,1)+3")
+expect parse("(2,3):(4,1)").inverse() fails :not_one_to_one
+expect parse("(2,2,2):(1,1,5)").inverse() fails :not_one_to_one
+expect parse("3:1+1").inverse() fails :not_one_to_one
+
+test "a layout has an inverse just if it's one to one" (sample: Sample) {
+  for layout in [sample.layout(), sample.shuffled()] {
+    offsets = listed(layout)
+    if offsets.sorted() == counting(layout.size) {
+      indexes = listed(layout.inverse())
+      expect offsets.map(offset => indexes[offset]) == counting(layout.size)
+      expect indexes.map(index => offsets[index]) == counting(layout.size)
+    } else {
+      expect layout.inverse() fails :not_one_to_one
+    }
+  }
+}
+
+test "an index is found from its offset, or the layout is refused" (sample: Sample) {
+  layout = sample.layout()
+  _ = layout.index_of(0) catch :tangled { return }
+  expect_found(layout)
+}
+
+test "no slice of a packed array is refused" (sample: Sample, step: u8) {
+  var layout = sample.shuffled()
+  for axis, size in layout.shape() {
+    layout = layout.slice(axis, size / 3, size, 1 + Int(step >> axis) % 3)
+  }
+
+  expect_found(layout)
+}
+
+expect parse("(2,3):(0,1)").index_of(1) fails :tangled
+expect parse("4:1+2").index_of(Int.min_value()) is none
+expect parse("4:1+2").index_of(Int.max_value()) is none
+
+fn complement(text: Str, total: Int) -> Text { "{parse(text).complement(total)}" }
+
+// These are the examples in CuTe's documentation, with their axes reversed.
+test complement {
+  "4:1", 24         => "6:4"
+  "6:4", 24         => "4:1"
+  "(6,4):(4,1)", 24 => "1:0"
+  "4:2", 24         => "(3,2):(8,1)"
+  "(4,2):(6,1)", 24 => "3:2"
+  "(2,2):(6,1)", 24 => "(2,3):(12,2)"
+}
+
+test "a complement that can't be exact is refused" {
+  expect complement("4:1", 10) fails :does_not_divide(4, 10)
+  expect complement("4:1", -4) fails :negative_size(-4)
+  expect complement(each("(2,2):(3,1)", "2:0", "2:1+1", "0:1"), 24) fails :not_a_tile
+}
+
+test "a complement exists just if copies can fill the storage" (sample: Sample, copies: u8) {
+  whole = sample.shuffled()
+  part = if whole.rank() > 0 and whole.size > 0 { whole.select(0, 0) } else { whole }
+  for tile in [sample.layout(), part] {
+    if tile.size == 0 { continue }
+    for total in [tile.size * (1 + Int(copies) % 12), max(whole.size, 1)] {
+      places = tile.complement(total) catch _ {
+        expect places_by_search(tile, total) is none
+        continue
+      }
+
+      expect places_by_search(tile, total) == listed(places)
+      expect listed(nest([places, tile])).sorted() == counting(total)
+    }
+  }
+}
+
+test "a huge layout is inverted without a visit to its elements" {
+  side = 1 << 31
+  transposed = row_major([side, side]).transposed()
+  expect transposed.inverse() == transposed
+  expect transposed.index_of(5) == 5 * side
+  expect Layout([side], [side]).complement(side * side) == row_major([side])
+}
+
+fn expect_found(layout: Layout) {
+  offsets = listed(layout)
+  for offset in -1..=layout.storage_size { expect layout.index_of(offset) == offsets.find(offset) }
+}
+
+// Puts each copy at the first free offset, which is the only way to fill it.
+fn places_by_search(tile: Layout, total: Int) -> List<Int>? {
+  var used = List.filled(total, false), places = List<Int>()
+  for place in 0..total {
+    if used[place] { continue }
+    places.push(place)
+    for offset in listed(tile) {
+      if place + offset >= total or used[place + offset] { return none }
+      used[place + offset] = true
+    }
+
+    if not used[place] { return none }
+  }
+
+  places
+}
