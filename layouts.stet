@@ -4,7 +4,7 @@
 
 pub module
 
-part src/axes, src/composing, src/inverting, src/merging, src/notation, src/views
+part src/axes, src/composing, src/inverting, src/merging, src/notation, src/tiling, src/views
 
 import scan
 import ./src/chain
