@@ -4,7 +4,14 @@
 
 pub module
 
-part src/axes, src/composing, src/inverting, src/merging, src/notation, src/tiling, src/views
+part src/axes
+part src/composing
+part src/copying
+part src/inverting
+part src/merging
+part src/notation
+part src/tiling
+part src/views
 
 import scan
 import ./src/chain
