@@ -10,12 +10,13 @@ part src/copying
 part src/inverting
 part src/merging
 part src/notation
+part src/reshaping
 part src/tiling
 part src/views
 
 import scan
 import ./src/chain
-import ./src/flat { agree, elements, travel }
+import ./src/flat { agree, elements, has_sizes, travel }
 import ./src/lemmas
 import ./src/nesting { Mark, Outline }
 import ./src/problem
@@ -57,7 +58,14 @@ pub fn Layout.new(sizes: [Int], strides: [Int], start: Int = 0) -> Layout fails 
 }
 
 // Packs the elements with no gaps, so that neighbors along the last axis are next to each other.
-pub fn row_major(sizes: [Int]) -> Layout fails Problem { unnested(0, packed(sizes)) }
+pub fn row_major(sizes: [Int]) -> Layout fails Problem {
+  claim if succeeds { result.start == 0 and has_sizes(result.leaves, sizes) }
+  claim if succeeds {
+    every index in 0..result.size { result.position(index) == index }
+  }
+
+  unnested(0, packed(sizes))
+}
 
 // Packs the elements with no gaps, so that neighbors along the first axis are next to each other.
 pub fn column_major(sizes: [Int]) -> Layout fails Problem {

@@ -39,6 +39,10 @@ pub spec fn same_sizes(a: [Leaf], b: [Leaf]) -> Bool {
   a.size == b.size and every at in 0..a.size { a[at].size == b[at].size }
 }
 
+pub spec fn has_sizes(leaves: [Leaf], sizes: [Int]) -> Bool {
+  leaves.size == sizes.size and every at in 0..sizes.size { leaves[at].size == sizes[at] }
+}
+
 // Returns none if the sizes other than 0 multiply to more than an Int holds. That's so even when
 // there are no elements, so that any group of the leaves can be counted later.
 pub fn count(leaves: [Leaf]) -> Count? {
@@ -90,13 +94,31 @@ pub fn bounds(start: Int, leaves: [Leaf]) -> Bounds? {
 // Gives each size the stride that packs the elements in order, with no gaps. Returns none if there
 // are too many for an Int.
 pub fn packed(sizes: [Count]) -> List<Leaf>? {
-  var leaves = List<Leaf>(), stride = 1
-  for size in reverse sizes {
-    leaves.push(Leaf { size, stride })
-    stride = try stride.checked_mul(max(size, 1))
+  claim if result is some(leaves) {
+    leaves.size == sizes.size and every at in 0..sizes.size { leaves[at].size == sizes[at] }
   }
 
-  leaves.reversed()
+  claim if result is some(leaves) {
+    every index: Count {
+      if index < elements(leaves) { travel(leaves, index) == index }
+    }
+  }
+
+  var leaves = sizes.map(size => Leaf { size, stride: 0 }), stride: Count = 1
+  for at, size in reverse sizes {
+    invariant leaves.size == sizes.size
+    invariant every each in 0..sizes.size { leaves[each].size == sizes[each] }
+    invariant elements(leaves[at..]) == 0 or agree([Leaf { size: stride, stride: 1 }], leaves[at..])
+
+    spec fast = leaves[at + 1..]
+    leaves[at].stride = stride
+    next = try stride.checked_mul(max(size, 1))
+    proof lemmas.packs_one_more(leaves[at], fast, next)
+    prove leaves[at..] == [leaves[at]] + fast
+    stride = next
+  }
+
+  leaves
 }
 
 // Drops the leaves of size 1, and joins each leaf with the next if it steps to where that one would

@@ -56,6 +56,20 @@ pub proof fn pair_agrees(slow: Leaf, fast: Leaf, whole: Leaf) {
   }
 }
 
+// Leaves stay packed when a slower one steps over all of them.
+pub proof fn packs_one_more(slow: Leaf, fast: [Leaf], total: Count) {
+  require slow.stride >= 0, total == slow.stride * max(slow.size, 1)
+  require elements(fast) == 0 or agree([Leaf { size: slow.stride, stride: 1 }], fast)
+  claim elements([slow] + fast) == 0 or agree([Leaf { size: total, stride: 1 }], [slow] + fast)
+
+  elements_of_joined([slow], fast)
+  if slow.size > 0 and elements(fast) > 0 {
+    row = Leaf { size: slow.stride, stride: 1 }
+    joined_agree([slow], fast, [slow], [row])
+    pair_agrees(slow, row, Leaf { size: total, stride: 1 })
+  }
+}
+
 // Scaling and adding the strides scales and adds the offsets.
 pub proof fn travel_is_linear(sum: [Leaf], x: Int, a: [Leaf], y: Int, b: [Leaf]) {
   require same_sizes(a, sum), same_sizes(b, sum)

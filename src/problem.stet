@@ -17,6 +17,7 @@ pub type Problem =
   | tangled
   | not_a_tile
   | does_not_divide(tile: Int, size: Int)
+  | different_size(expected: Int, given: Int)
 
 Problem is Shown {
   fn text(self) -> Text {
@@ -37,6 +38,7 @@ Problem is Shown {
       :tangled => "the layout's axes overlap or cross in storage"
       :not_a_tile => "copies of the layout can't fill storage from 0 without gaps or overlaps"
       :does_not_divide(tile, size) => "a tile that spans {tile} doesn't divide {size}"
+      :different_size(expected, given) => "expected a shape of {expected} elements, but got {given}"
     }
   }
 }

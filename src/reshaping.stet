@@ -1,0 +1,25 @@
+// Giving a layout's elements another shape.
+part of layouts
+
+pub type Reshape =
+  // A view of the same storage.
+  | free(view: Layout)
+  // The row-major layout that a copy will have, and the runs that make that copy.
+  | needs_copy(packed: Layout, runs: Runs)
+
+// Gives the elements another shape, in which each keeps its index. That's free if one stride for
+// each new axis reaches them all where they are.
+pub fn Layout.reshape(self, shape: [Int]) -> Reshape fails Problem {
+  claim if succeeds and result is :free(view) { view.has_offsets_of(self) }
+  claim if succeeds and result is :free(view) { has_sizes(view.leaves, shape) }
+
+  indexes = row_major(shape)
+  if indexes.size != @size { fail :different_size(@size, indexes.size) }
+  if @size == 0 { return :free(indexes.emptied(@start)) }
+
+  // This is a composition in which no leaf may be cut.
+  both =
+    chain.chain(flat.merged(@leaves), 0, indexes.leaves) else return :needs_copy(indexes, @runs())
+  proof lemmas.same_sizes_same_elements(both.leaves, indexes.leaves)
+  :free(derived(@start + both.start, both.leaves, indexes.outlines))
+}
