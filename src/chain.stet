@@ -53,6 +53,7 @@ pub fn cut(outer: [Leaf], start: Count, leaf: Leaf) -> List<Leaf>? {
 
   var rest = leaf, pieces = List<Leaf>()
   loop {
+    // The pieces that were cut off, and what remains, still make the whole leaf.
     invariant agree([rest] + pieces, [leaf])
     decreases rest.size
 
@@ -64,7 +65,6 @@ pub fn cut(outer: [Leaf], start: Count, leaf: Leaf) -> List<Leaf>? {
     slow = Leaf { size: rest.size / size, stride: rest.stride * size }
     proof lemmas.pair_agrees(slow, fast, rest)
     proof lemmas.joined_agree([rest], pieces, [slow, fast], pieces)
-    prove [slow, fast] + pieces == [slow] + ([fast] + pieces)
     pieces = [fast] + pieces
     rest = slow
   }

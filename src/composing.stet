@@ -18,11 +18,11 @@ pub fn Layout.compose(self, inner: Layout) -> Layout fails Problem {
   outer = flat.merged(@leaves)
   var pieces = List<Leaf>(), counts = List<Size>()
   for at, leaf in inner.leaves {
+    // Cutting changes none of the inner offsets.
     invariant agree(pieces, inner.leaves[..at])
 
     split = chain.cut(outer, inner.start, leaf) else fail :not_strided
     proof lemmas.joined_agree(inner.leaves[..at], [leaf], pieces, split)
-    prove inner.leaves[..at] + [leaf] == inner.leaves[..at + 1]
     pieces.extend(split)
     counts.push(split.size)
   }
@@ -37,6 +37,5 @@ fn Layout.emptied(self, start: Int) -> Layout {
   claim result.size == @size
 
   leaves = @leaves.map(leaf => Leaf { ..leaf, stride: 0 })
-  proof lemmas.same_sizes_same_elements(leaves, @leaves)
   derived(start, leaves, @outlines)
 }

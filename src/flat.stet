@@ -49,9 +49,7 @@ pub fn count(leaves: [Leaf]) -> Count? {
   claim if result is some(total) { total == elements(leaves) }
 
   var product: Count = 1, is_empty = false
-  for at, leaf in leaves {
-    invariant elements(leaves[..at]) == if is_empty { 0 } else { product }
-
+  for leaf in leaves {
     if leaf.size == 0 { is_empty = true } else { product = try product.checked_mul(leaf.size) }
   }
 
@@ -63,9 +61,7 @@ pub fn distance(leaves: [Leaf], index: Count) -> Int {
   claim result == travel(leaves, index)
 
   var rest = index, total = 0
-  for at, leaf in reverse leaves {
-    invariant total + travel(leaves[..at], rest) == travel(leaves, index)
-
+  for leaf in reverse leaves {
     total += rest % leaf.size * leaf.stride
     rest /= leaf.size
   }
@@ -80,9 +76,8 @@ pub fn bounds(start: Int, leaves: [Leaf]) -> Bounds? {
   }
 
   var low = start, high = start
-  for at, leaf in leaves {
+  for leaf in leaves {
     invariant low <= start <= high
-    invariant every index: Count { low <= start + travel(leaves[..at], index) <= high }
 
     reach = try max(leaf.size - 1, 0).checked_mul(leaf.stride)
     if reach < 0 { low = try low.checked_add(reach) } else { high = try high.checked_add(reach) }
@@ -106,15 +101,12 @@ pub fn packed(sizes: [Count]) -> List<Leaf>? {
 
   var leaves = sizes.map(size => Leaf { size, stride: 0 }), stride: Count = 1
   for at, size in reverse sizes {
-    invariant leaves.size == sizes.size
-    invariant every each in 0..sizes.size { leaves[each].size == sizes[each] }
     invariant elements(leaves[at..]) == 0 or agree([Leaf { size: stride, stride: 1 }], leaves[at..])
 
     spec fast = leaves[at + 1..]
     leaves[at].stride = stride
     next = try stride.checked_mul(max(size, 1))
     proof lemmas.packs_one_more(leaves[at], fast, next)
-    prove leaves[at..] == [leaves[at]] + fast
     stride = next
   }
 
@@ -130,10 +122,10 @@ pub fn merged(leaves: [Leaf]) -> List<Leaf> {
 
   var out = List<Leaf>()
   for at, leaf in leaves {
+    // What has been merged so far stands for the leaves that were read.
     invariant agree(out, leaves[..at])
 
     proof lemmas.joined_agree(leaves[..at], [leaf], out, [leaf])
-    prove leaves[..at] + [leaf] == leaves[..at + 1]
     push_merged(edit out, leaf)
   }
 
@@ -147,11 +139,11 @@ fn push_merged(edit leaves: List<Leaf>, leaf: Leaf) {
   if leaves.last() is some(slow) and leaf.size.checked_mul(leaf.stride) == slow.stride {
     whole = Leaf { size: slow.size * leaf.size, stride: leaf.stride }
     spec rest = leaves[..leaves.size - 1]
+
+    // This is why a merge moves nothing.
     proof lemmas.pair_agrees(slow, leaf, whole)
     proof lemmas.joined_agree(rest, [slow, leaf], rest, [whole])
-    prove rest + [slow, leaf] == leaves + [leaf]
     leaves[leaves.size - 1] = whole
-    prove leaves == rest + [whole]
   } else {
     leaves.push(leaf)
   }

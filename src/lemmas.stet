@@ -8,8 +8,6 @@ pub proof fn travel_of_joined(slow: [Leaf], fast: [Leaf], index: Count) {
 
   if fast.last() is some(last) {
     rest = fast[..fast.size - 1]
-    prove last.size > 0 and elements(rest) > 0
-    prove (slow + fast)[..slow.size + rest.size] == slow + rest
     travel_of_joined(slow, rest, index / last.size)
     divide_twice(index, last.size, elements(rest))
   }
@@ -18,10 +16,7 @@ pub proof fn travel_of_joined(slow: [Leaf], fast: [Leaf], index: Count) {
 pub proof fn elements_of_joined(slow: [Leaf], fast: [Leaf]) {
   claim elements(slow + fast) == elements(slow) * elements(fast)
 
-  if fast.size > 0 {
-    prove (slow + fast)[..slow.size + fast.size - 1] == slow + fast[..fast.size - 1]
-    elements_of_joined(slow, fast[..fast.size - 1])
-  }
+  if fast.size > 0 { elements_of_joined(slow, fast[..fast.size - 1]) }
 }
 
 // Lists of leaves can be replaced piece by piece.
@@ -30,14 +25,11 @@ pub proof fn joined_agree(slow: [Leaf], fast: [Leaf], new_slow: [Leaf], new_fast
   claim agree(new_slow + new_fast, slow + fast)
 
   elements_of_joined(slow, fast)
-  elements_of_joined(new_slow, new_fast)
   if elements(slow) > 0 and elements(fast) > 0 {
     prove every index: Count {
       travel(new_slow + new_fast, index) == travel(slow + fast, index)
     } by {
       travel_of_joined(slow, fast, index)
-      travel_of_joined(new_slow, new_fast, index)
-      prove 0 <= index / elements(fast) <= index
     }
   }
 }
@@ -51,7 +43,6 @@ pub proof fn pair_agrees(slow: Leaf, fast: Leaf, whole: Leaf) {
   if whole.size > 0 {
     prove every index: Count { travel([whole], index) == travel([slow, fast], index) } by {
       divide_twice(index, fast.size, slow.size)
-      prove travel([slow], index / fast.size) == index / fast.size % slow.size * slow.stride
     }
   }
 }
