@@ -11,6 +11,7 @@ pub data Chained { start: Int, leaves: List<Leaf> }
 
 // Returns leaves with the inner sizes, whose offsets are the outer ones at the inner offsets. The
 // inner offsets have to be indexes of the outer leaves, which should be merged.
+// allow(deep-input): each merged leaf at least doubles the size, so there are fewer than 64.
 pub fn chain(outer: [Leaf], start: Count, inner: [Leaf]) -> Chained? {
   claim terminates
   claim if result is some(both) {
@@ -34,7 +35,6 @@ pub fn chain(outer: [Leaf], start: Count, inner: [Leaf]) -> Chained? {
   range = try flat.bounds(start % radix, digit)
   if range.low < 0 or range.high >= radix { return none }
 
-  // allow(deep-input): each merged leaf at least doubles the size, so there are fewer than 64.
   slower = try chain(outer[..outer.size - 1], start / radix, others)
   leaves = List.filled_by(inner.size, at => Leaf {
     size: inner[at].size,
@@ -49,6 +49,7 @@ pub fn chain(outer: [Leaf], start: Count, inner: [Leaf]) -> Chained? {
 // Splits an inner leaf into pieces, none of which carries when it's walked alone from `start`.
 // Returns none if a carry comes at a point that doesn't divide the leaf evenly.
 pub fn cut(outer: [Leaf], start: Count, leaf: Leaf) -> List<Leaf>? {
+  claim terminates
   claim if result is some(pieces) { agree(pieces, [leaf]) }
 
   var rest = leaf, pieces = List<Leaf>()

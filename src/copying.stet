@@ -16,7 +16,7 @@ pub type Runs {
   offset: Int,
   index: Int,
   end: Int,
-}
+} where row_size >= 1
 
 type Wheel { leaf: Leaf, turns: Int = 0 }
 
@@ -34,7 +34,9 @@ pub fn Layout.runs(self) -> Runs {
 
 pub Runs is Iterator {
   fn next(edit self) -> Run? {
-    if @index == @end { return none }
+    claim @end == old @end and (result is none or old @index < @index and old @index < @end)
+
+    if @index >= @end { return none }
 
     var run = Run { offset: @offset, index: @index, size: 0 }
     loop {
@@ -44,12 +46,14 @@ pub Runs is Iterator {
       @advance()
 
       // Rows that don't merge can still touch, as the middle two of 0, 2, 3, 5 do.
-      if @index == @end or @offset != run.offset + run.size { return run }
+      if @index >= @end or @offset != run.offset + run.size { return run }
     }
   }
 }
 
 fn Runs.advance(edit self) {
+  claim @index > old @index and @end == old @end
+
   @index += @row_size
   for edit wheel in reverse @wheels {
     if wheel.turns + 1 < wheel.leaf.size {

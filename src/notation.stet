@@ -79,6 +79,8 @@ fn read_numbers(edit input: scan.Scanner) -> Numbers fails Problem {
 }
 
 fn read_number(edit input: scan.Scanner) -> Int fails Problem {
+  claim input.remaining() <= old input.remaining()
+
   _ = input.skip_to_token()
   at = input.offset()
   input.eat_while(number_bytes).to_int() else fail :bad_notation(at, "a number that fits in an Int")
