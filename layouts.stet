@@ -81,7 +81,7 @@ pub fn Layout.offset(self, index: Int) -> Int fails Problem {
   @start + flat.distance(@leaves, index)
 }
 
-// Every layout is made here, so no later arithmetic on its offsets can overflow.
+// Every layout with new offsets is made here, so no later arithmetic on them can overflow.
 fn checked(start: Int, leaves: [Leaf], outlines: [Outline]) -> Layout fails Problem {
   claim if succeeds { result.start == start and result.leaves == leaves }
 
