@@ -1,5 +1,5 @@
 import layouts { Layout, nest, parse, row_major }
-import ./model { Sample, counting, listed }
+import ./model { Sample, counting, listed, places_by_search }
 
 expect parse("(2,3):(1,2)").inverse() == parse("(3,2):(1,3)")
 expect parse("(2,3):(-3,1)+3").inverse() == parse("(2,3):(-3,1)+3")
@@ -85,21 +85,4 @@ test "a huge layout is inverted without a visit to its elements" {
 fn expect_found(layout: Layout) {
   offsets = listed(layout)
   for offset in -1..=layout.storage_size { expect layout.index_of(offset) == offsets.find(offset) }
-}
-
-// Puts each copy at the first free offset, which is the only way to fill it.
-fn places_by_search(tile: Layout, total: Int) -> List<Int>? {
-  var used = List.filled(total, false), places = List<Int>()
-  for place in 0..total {
-    if used[place] { continue }
-    places.push(place)
-    for offset in listed(tile) {
-      if place + offset >= total or used[place + offset] { return none }
-      used[place + offset] = true
-    }
-
-    if not used[place] { return none }
-  }
-
-  places
 }

@@ -78,3 +78,29 @@ pub fn Sample.shuffled(self) -> Layout {
 
   Layout(@leaves.map(leaf => Int(leaf.size)), strides, start)
 }
+
+// Some of a shuffled layout's leaves, moved down to offset 0. Copies of it fill that layout's
+// storage.
+pub fn Sample.tile(self, picks: u8) -> Layout {
+  whole = @shuffled()
+  kept = counting(whole.rank()).filter(at => (picks >> at) & 1 == 1).map(at => whole.leaves[at])
+  start = kept.sum(leaf => max(leaf.size - 1, 0) * max(-leaf.stride, 0))
+  Layout(kept.map(leaf => Int(leaf.size)), kept.map(leaf => leaf.stride), start)
+}
+
+// Puts each copy at the first free offset, which is the only way to fill it.
+pub fn places_by_search(tile: Layout, total: Int) -> List<Int>? {
+  var used = List.filled(total, false), places = List<Int>()
+  for place in 0..total {
+    if used[place] { continue }
+    places.push(place)
+    for offset in listed(tile) {
+      if place + offset >= total or used[place + offset] { return none }
+      used[place + offset] = true
+    }
+
+    if not used[place] { return none }
+  }
+
+  places
+}

@@ -1,5 +1,5 @@
 import layouts { Layout, parse, row_major }
-import ./model { Sample, coordinates_of, counting, listed }
+import ./model { Sample, coordinates_of, counting, is_strided, listed, places_by_search }
 
 test "a matrix is cut into tiles" {
   tiles = row_major([4, 6]).tiled([2, 3])
@@ -43,6 +43,33 @@ test "dividing shows every element once" (sample: Sample, pick: u8) {
   expect listed(tiles).sorted() == offsets.sorted()
 }
 
+expect parse("24:1").divided(parse("(2,2):(1,4)")) == parse("((3,2),(2,2)):((8,2),(1,4))")
+
+test "a tile of several leaves keeps their order" (sample: Sample, picks: u8) {
+  whole = sample.shuffled()
+  if whole.size == 0 { return }
+
+  tile = sample.tile(picks)
+  places = places_by_search(tile, whole.size) else panic("its copies fill the whole")
+  indexes = places.flat_map(place => listed(tile).map(index => place + index))
+  tiles = Layout([whole.size], [-3], 3 * whole.size).divided(tile)
+  expect tiles.shape() == [places.size, tile.size]
+  expect listed(tiles) == indexes.map(index => 3 * (whole.size - index))
+}
+
+test "a tile may take any of a layout's leaves, in any order" (sample: Sample, keys: [u8; 5]) {
+  layout = sample.layout()
+  if layout.size == 0 { return }
+
+  packed = row_major(layout.flattened().shape())
+  var tile = packed.permuted(counting(packed.rank()).sorted_by(axis => keys[axis]))
+  for _ in 0..packed.rank() / 2 { tile = tile.select(0, 0) }
+  places = places_by_search(tile, layout.size) else panic("its copies fill the whole")
+  offsets = listed(layout)
+  expect listed(layout.divided(tile))
+    == places.flat_map(place => listed(tile).map(index => offsets[place + index]))
+}
+
 test "tiles that don't fit are refused" {
   matrix = row_major([4, 6])
   expect matrix.tiled([2]) fails :wrong_rank(2, 1)
@@ -78,10 +105,83 @@ test "interleaved copies fill each other's gaps" (sample: Sample) {
   expect listed(copies).sorted() == counting(2 * whole.size)
 }
 
+// The first fills half of a block, and the second's two copies are spread over two blocks.
+expect parse("(2,2):(1,4)").interleaved(parse("1:0")) == parse("(1,2,2):(0,1,4)")
+expect parse("(2,2):(1,4)").interleaved(parse("2:2")) == parse("(2,2,2):(8,1,4)")
+
+test "any pattern's copies go in the free slots" (a: Sample, picks: u8, b: Sample) {
+  if a.shuffled().size > 0 { _ = interleaves(a.tile(picks), b.layout()) }
+}
+
+test "with one gap in the block, a pattern is only refused if no layout would do" {
+  block = parse(each("2:1", "2:2", "(2,2):(1,4)", "(2,2):(-6,1)+6"))
+  slots = free_slots(block, 40)
+  for point in coordinates_of([4, 9, 3, 4, 7]) {
+    pattern = Layout([point[0] + 1, point[2] + 1], [point[1] - 2, point[3] - 1], point[4]) catch _ {
+      continue
+    }
+
+    wanted = listed(pattern).map(slot => slots[slot])
+    down = listed(pattern.axis(0)).map(slot => slots[slot])
+    across = listed(pattern.axis(1)).map(slot => slots[slot])
+    sums = down.flat_map(first => across.map(place => first + place - wanted[0]))
+    expect interleaves(block, pattern)
+      == (sums == wanted and is_strided(down) and is_strided(across))
+  }
+}
+
 test "blocks make a matrix whose tiles are those blocks" {
   block = row_major([2, 2])
   matrix = block.blocked(row_major([2, 3]))
   expect matrix == parse("((2,2),(3,2)):((12,2),(4,1))")
   expect listed(matrix.select(0, 1)) == [2, 3, 6, 7, 10, 11]
   expect matrix.tiled([2, 2]) == block.repeated(row_major([2, 3]))
+}
+
+expect parse("(2,2):(4,1)+1").blocked(parse("(2,2):(-3,1)+4"))
+  == parse("((2,2),(2,2)):((-21,4),(7,1))+29")
+
+test "a coordinate picks a block, and then an element in it" (a: Sample, b: Sample) {
+  rank = min(a.layout().rank(), b.layout().rank())
+  block = with_rank(a.layout(), rank)
+  pattern = with_rank(b.layout(), rank)
+  sizes = block.shape()
+  matrix = block.blocked(pattern)
+  expect matrix.shape() == List.filled_by(rank, axis => pattern.shape()[axis] * sizes[axis])
+  for point in coordinates_of(matrix.shape()) {
+    slot = pattern.at(List.filled_by(rank, axis => point[axis] / sizes[axis]))
+    inside = block.at(List.filled_by(rank, axis => point[axis] % sizes[axis]))
+    expect matrix.at(point) == slot * block.storage_size + inside
+  }
+}
+
+// Checks the copies against the slots that a search finds, and returns whether they were made.
+fn interleaves(block: Layout, pattern: Layout) -> Bool {
+  copies = block.interleaved(pattern) catch :not_strided { return false }
+  slots = free_slots(block, pattern.storage_size)
+  offsets = listed(block)
+  expect copies.shape() == pattern.shape() + block.shape()
+  expect listed(copies) == listed(pattern).flat_map(slot => offsets.map(at => slots[slot] + at))
+  true
+}
+
+// Where the first copies of a block go, if each is put at the first offset that's still free.
+fn free_slots(block: Layout, count: Int) -> List<Int> {
+  offsets = listed(block)
+  var used = Set<Int>(), slots = List<Int>(), place = 0
+  while slots.size < count {
+    if not used.has(place) {
+      slots.push(place)
+      used.extend(offsets.map(offset => place + offset))
+    }
+
+    place += 1
+  }
+
+  slots
+}
+
+// Nests the last axes until only so many are left.
+fn with_rank(layout: Layout, rank: Int) -> Layout {
+  if rank == 0 { Layout([], [], layout.start) } else { layout.grouped(rank - 1, layout.rank()) }
 }
