@@ -18,7 +18,7 @@ import scan
 import ./src/chain
 import ./src/flat { agree, elements, has_sizes, travel }
 import ./src/lemmas
-import ./src/nesting { Mark, Outline }
+import ./src/nesting { Mark, Outline, leaf_total }
 import ./src/problem
 
 pub type Count = flat.Count
@@ -37,7 +37,8 @@ pub type Layout {
   pub readonly storage_size: Count,
   // How the leaves are grouped, with an outline for each top-level axis.
   outlines: List<Outline>,
-} where outlines.sum(outline => outline.leaf_count) == leaves.size
+}
+  claim leaf_total(@outlines) == @leaves.size
   claim @size == elements(@leaves)
   // Every offset is inside the storage that the layout asks for.
   claim every index in 0..@size { 0 <= @start + travel(@leaves, index) < @storage_size }
@@ -83,6 +84,7 @@ pub fn Layout.offset(self, index: Int) -> Int fails Problem {
 
 // Every layout with new offsets is made here, so no later arithmetic on them can overflow.
 fn checked(start: Int, leaves: [Leaf], outlines: [Outline]) -> Layout fails Problem {
+  proved require leaf_total(outlines) == leaves.size
   claim if succeeds { result.start == start and result.leaves == leaves }
 
   size = flat.count(leaves) else fail :too_large
@@ -94,6 +96,7 @@ fn checked(start: Int, leaves: [Leaf], outlines: [Outline]) -> Layout fails Prob
 
 // For a layout whose offsets are among those of one that exists already.
 fn derived(start: Int, leaves: [Leaf], outlines: [Outline]) -> Layout {
+  proved require leaf_total(outlines) == leaves.size
   claim result.start == start and result.leaves == leaves
 
   checked(start, leaves, outlines) catch _ { panic("a view fits wherever its source does") }

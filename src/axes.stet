@@ -3,6 +3,7 @@ part of layouts
 
 // One top-level axis, while a layout is being rearranged.
 type Axis { leaves: List<Leaf>, outline: Outline }
+  claim @outline.leaf_count == @leaves.size
 
 // The number of top-level axes.
 pub fn Layout.rank(self) -> Int { @outlines.size }
@@ -65,7 +66,9 @@ pub fn Layout.flattened(self) -> Layout {
 
 fn Layout.axes(self) -> List<Axis> {
   var axes = List<Axis>(), first = 0
-  for outline in @outlines {
+  for at, outline in @outlines {
+    invariant first == leaf_total(@outlines[..at])
+
     axes.push(Axis { leaves: @leaves[first..first + outline.leaf_count], outline })
     first += outline.leaf_count
   }

@@ -20,6 +20,7 @@ pub fn Layout.compose(self, inner: Layout) -> Layout fails Problem {
   for at, leaf in inner.leaves {
     // Cutting changes none of the inner offsets.
     invariant agree(pieces, inner.leaves[..at])
+    invariant counts.size == at and counts.sum() == pieces.size
 
     split = chain.cut(outer, inner.start, leaf) else fail :not_strided
     proof lemmas.joined_agree(inner.leaves[..at], [leaf], pieces, split)

@@ -15,7 +15,7 @@ pub fn Layout.merged_within_axes(self) -> Layout {
 
   var leaves = List<Leaf>(), outlines = List<Outline>(), first = 0
   for at, outline in @outlines {
-    invariant first == @outlines[..at].sum(done => done.leaf_count)
+    invariant first == leaf_total(@outlines[..at]) and leaf_total(outlines) == leaves.size
     invariant first <= @leaves.size and agree(leaves, @leaves[..first])
 
     axis = @leaves[first..first + outline.leaf_count]

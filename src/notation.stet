@@ -6,6 +6,7 @@ const number_bytes = ascii_set("-0123456789")
 
 // One side of the colon.
 type Numbers { marks: List<Mark> = [], values: List<Int> = [] }
+  claim nesting.leaves_in(@marks) == @values.size
 
 Layout is Shown {
   fn text(self) -> Text {
@@ -53,20 +54,32 @@ fn Numbers.written(self) -> Text {
 }
 
 fn read_numbers(edit input: scan.Scanner) -> Numbers fails Problem {
+  claim if succeeds { nesting.is_one_axis(result.marks) }
+
   var numbers = Numbers {}, depth = 0
   loop {
+    invariant nesting.is_unbroken(numbers.marks) and depth == nesting.depth_after(numbers.marks)
+    invariant numbers.marks.size == 0 or depth > 0
+    invariant nesting.leaves_in(numbers.marks) == numbers.values.size
     decreases input.remaining()
 
     if input.eat_token("(") {
+      proof nesting.stays_unbroken(numbers.marks, [:open])
       numbers.marks.push(:open)
       depth += 1
       if input.skip_to_token() != ')' { continue }
     } else {
+      proof nesting.stays_unbroken(numbers.marks, [:leaf])
       numbers.marks.push(:leaf)
       numbers.values.push(read_number(edit input))
     }
 
     while depth > 0 and input.eat_token(")") {
+      invariant nesting.is_unbroken(numbers.marks) and depth == nesting.depth_after(numbers.marks)
+      invariant numbers.marks.size > 0 and depth >= 0
+      invariant nesting.leaves_in(numbers.marks) == numbers.values.size
+
+      proof nesting.stays_unbroken(numbers.marks, [:close])
       numbers.marks.push(:close)
       depth -= 1
     }
