@@ -20,6 +20,7 @@ import ./src/flat { agree, elements, has_sizes, travel }
 import ./src/lemmas
 import ./src/nesting { Mark, Outline, leaf_total }
 import ./src/problem
+import ./src/ranges { capacity, fits, highest, is_within, lowest }
 
 pub type Count = flat.Count
 
@@ -40,6 +41,8 @@ pub type Layout {
 }
   claim leaf_total(@outlines) == @leaves.size
   claim @size == elements(@leaves)
+  claim fits(@start, @leaves)
+  claim @storage_size == if @size == 0 { 0 } else { @start + highest(@leaves) + 1 }
   // Every offset is inside the storage that the layout asks for.
   claim every index in 0..@size { 0 <= @start + travel(@leaves, index) < @storage_size }
 
@@ -53,8 +56,22 @@ pub spec fn Layout.has_offsets_of(self, other: Layout) -> Bool {
   @size == other.size and every index in 0..@size { @position(index) == other.position(index) }
 }
 
+// Some element is in the last place of the storage that a layout asks for.
+pub proof fn storage_is_tight(layout: Layout) {
+  claim layout.storage_size == 0
+    or any index in 0..layout.size { layout.position(index) == layout.storage_size - 1 }
+
+  if layout.size > 0 {
+    ranges.ends_are_reached(layout.leaves)
+    prove layout.position(ranges.farthest(layout.leaves, true)) == layout.storage_size - 1
+  }
+}
+
 // A layout with these sizes and strides. A stride may be 0, or negative if `start` leaves room.
 pub fn Layout.new(sizes: [Int], strides: [Int], start: Int = 0) -> Layout fails Problem {
+  claim if succeeds { result.start == start and has_sizes(result.leaves, sizes) }
+  claim if succeeds { result.leaves.map(leaf => leaf.stride) == strides }
+
   unnested(start, paired(sizes, strides))
 }
 
@@ -85,6 +102,7 @@ pub fn Layout.offset(self, index: Int) -> Int fails Problem {
 // Every layout with new offsets is made here, so no later arithmetic on them can overflow.
 fn checked(start: Int, leaves: [Leaf], outlines: [Outline]) -> Layout fails Problem {
   proved require leaf_total(outlines) == leaves.size
+  claim succeeds == fits(start, leaves)
   claim if succeeds { result.start == start and result.leaves == leaves }
 
   size = flat.count(leaves) else fail :too_large

@@ -2,6 +2,7 @@
 // leaves, of which the last counts fastest.
 
 import ./lemmas
+import ./ranges { capacity, highest, is_within, lowest }
 
 pub type Count = Int where it >= 0
 
@@ -47,9 +48,13 @@ pub spec fn has_sizes(leaves: [Leaf], sizes: [Int]) -> Bool {
 // there are no elements, so that any group of the leaves can be counted later.
 pub fn count(leaves: [Leaf]) -> Count? {
   claim if result is some(total) { total == elements(leaves) }
+  claim (result is none) == (capacity(leaves) > Int.max_value())
 
   var product: Count = 1, is_empty = false
-  for leaf in leaves {
+  for at, leaf in leaves {
+    invariant product == capacity(leaves[..at]) and is_empty == (elements(leaves[..at]) == 0)
+
+    proof ranges.slice_is_within(leaves, 0, at + 1)
     if leaf.size == 0 { is_empty = true } else { product = try product.checked_mul(leaf.size) }
   }
 
@@ -75,12 +80,23 @@ pub fn bounds(start: Int, leaves: [Leaf]) -> Bounds? {
     every index: Count { found.low <= start + travel(leaves, index) <= found.high }
   }
 
-  var low = start, high = start
-  for leaf in leaves {
-    invariant low <= start <= high
+  claim if result is some(found) {
+    found.low == start + lowest(leaves) and found.high == start + highest(leaves)
+  }
 
+  claim if ranges.fits(start, leaves) { result is not none }
+
+  var low = start, high = start
+  for at, leaf in leaves {
+    invariant low == start + lowest(leaves[..at]) and high == start + highest(leaves[..at])
+
+    proof ranges.slice_is_within(leaves, 0, at + 1)
     reach = try max(leaf.size - 1, 0).checked_mul(leaf.stride)
     if reach < 0 { low = try low.checked_add(reach) } else { high = try high.checked_add(reach) }
+  }
+
+  prove every index: Count { low <= start + travel(leaves, index) <= high } by {
+    ranges.travel_is_in_range(leaves, index)
   }
 
   Bounds { low, high }
@@ -116,7 +132,8 @@ pub fn packed(sizes: [Count]) -> List<Leaf>? {
 // Drops the leaves of size 1, and joins each leaf with the next if it steps to where that one would
 // go next. Leaves with no elements become a single one.
 pub fn merged(leaves: [Leaf]) -> List<Leaf> {
-  claim agree(result, leaves)
+  proved require capacity(leaves) <= Int.max_value()
+  claim agree(result, leaves) and is_within(0, result, leaves)
 
   if count(leaves) == 0 { return [Leaf { size: 0, stride: 0 }] }
 
@@ -129,6 +146,7 @@ pub fn merged(leaves: [Leaf]) -> List<Leaf> {
     push_merged(edit out, leaf)
   }
 
+  proof ranges.agreeing_have_one_range(out, leaves)
   out
 }
 
@@ -151,7 +169,7 @@ fn push_merged(edit leaves: List<Leaf>, leaf: Leaf) {
 
 // Spells an axis with one element as a leaf, and not as empty brackets.
 pub fn at_least_one(take leaves: List<Leaf>) -> List<Leaf> {
-  claim agree(result, old leaves)
+  claim agree(result, old leaves) and is_within(0, result, old leaves)
 
   if leaves.is_empty() { [Leaf { size: 1, stride: 0 }] } else { leaves }
 }

@@ -4,7 +4,7 @@ part of layouts
 
 // A leaf, walked toward higher offsets. One step adds `stride` to the offset, and `weight` to the
 // index.
-type Rung { size: Count, stride: Int, weight: Int }
+type Rung { size: Count, stride: Count, weight: Int } where size >= 2
 
 // The leaves that have more than one element, from the smallest stride to the largest, with the
 // offset and the index of the lowest element.
@@ -65,23 +65,31 @@ pub fn Layout.complement(self, total: Int) -> Layout fails Problem {
 
   (gaps, period) = @gaps()
   if total % period != 0 { fail :does_not_divide(period, total) }
-  places = flat.merged([Leaf { size: total / period, stride: period }] + gaps)
+  blocks = Leaf { size: total / period, stride: period }
+  proof ranges.of_joined([blocks], gaps)
+  places = flat.merged([blocks] + gaps)
   unnested(0, flat.at_least_one(places))
 }
 
 // The places of the copies that fill this layout's own gaps, and the size of the block they make.
 fn Layout.gaps(self) -> (List<Leaf>, Int) fails Problem {
+  claim if succeeds { 0 < elements(result.0) <= result.1 }
+
   ladder = @ladder()
   if @size == 0 or ladder.offset != 0 { fail :not_a_tile }
 
   var gaps = List<Leaf>(), period = 1
   for rung in ladder.rungs {
+    invariant 0 < elements(gaps) <= period
+
     if rung.stride == 0 or rung.stride % period != 0 { fail :not_a_tile }
-    gaps.push(Leaf { size: rung.stride / period, stride: period })
+    gap = Leaf { size: rung.stride / period, stride: period }
+    proof lemmas.elements_of_joined([gap], gaps)
+    gaps.insert(0, gap)
     period = rung.stride.checked_mul(rung.size) else fail :too_large
   }
 
-  (gaps.reversed(), period)
+  (gaps, period)
 }
 
 fn Layout.ladder(self) -> Ladder {

@@ -90,3 +90,9 @@ proof fn divide_twice(n: Int, a: Int, b: Int) {
   claim n / a / b == n / (a * b)
   claim n % (a * b) == n / a % b * a + n % a
 }
+
+// A number that's made from a last digit and the others comes apart into just those.
+pub proof fn takes_apart(others: Int, radix: Int, digit: Int) {
+  require others >= 0, 0 <= digit < radix
+  claim (others * radix + digit) / radix == others and (others * radix + digit) % radix == digit
+}

@@ -6,6 +6,7 @@ pub fn Layout.merged(self) -> Layout {
   claim result.has_offsets_of(self)
 
   leaves = flat.merged(@leaves)
+  proof if @size > 0 { ranges.agreeing_have_one_range(leaves, @leaves) }
   Layout { ..self, leaves, outlines: nesting.unnested(leaves.size) }
 }
 
@@ -17,16 +18,20 @@ pub fn Layout.merged_within_axes(self) -> Layout {
   for at, outline in @outlines {
     invariant first == leaf_total(@outlines[..at]) and leaf_total(outlines) == leaves.size
     invariant first <= @leaves.size and agree(leaves, @leaves[..first])
+    invariant is_within(0, leaves, @leaves[..first])
 
     axis = @leaves[first..first + outline.leaf_count]
+    proof ranges.slice_is_within(@leaves, first, first + axis.size)
     fewer = flat.at_least_one(flat.merged(axis))
     proof lemmas.joined_agree(@leaves[..first], axis, leaves, fewer)
+    proof ranges.joined_within(@leaves[..first], axis, leaves, fewer)
     prove @leaves[..first] + axis == @leaves[..first + axis.size]
     leaves.extend(fewer)
     outlines.push(nesting.group(nesting.unnested(fewer.size)))
     first += axis.size
   }
 
+  proof if @size > 0 { ranges.agreeing_have_one_range(leaves, @leaves) }
   Layout { ..self, leaves, outlines }
 }
 
