@@ -6,6 +6,7 @@ pub module
 
 part src/axes
 part src/composing
+part src/coordinates
 part src/copying
 part src/inverting
 part src/merging
@@ -70,14 +71,29 @@ pub proof fn storage_is_tight(layout: Layout) {
 // A layout with these sizes and strides. A stride may be 0, or negative if `start` leaves room.
 pub fn Layout.new(sizes: [Int], strides: [Int], start: Int = 0) -> Layout fails Problem {
   claim if succeeds { result.start == start and has_sizes(result.leaves, sizes) }
-  claim if succeeds { result.leaves.map(leaf => leaf.stride) == strides }
+  claim if succeeds { result.dimensions() == sizes and strides.size == sizes.size }
+  claim if succeeds {
+    every point: [Int] {
+      if result.has_point(point) { result.position_at(point) == start + dot(point, strides) }
+    }
+  }
 
-  unnested(start, paired(sizes, strides))
+  layout = unnested(start, paired(sizes, strides))
+  proof of_unnested(layout)
+  prove layout.leaves.map(leaf => leaf.stride) == strides
+  prove every point: [Int] {
+    if layout.has_point(point) { layout.position_at(point) == start + dot(point, strides) }
+  } by {
+    leaves_multiply(layout.parts(), layout.leaves, point)
+  }
+
+  layout
 }
 
 // Packs the elements with no gaps, so that neighbors along the last axis are next to each other.
 pub fn row_major(sizes: [Int]) -> Layout fails Problem {
   claim if succeeds { result.start == 0 and has_sizes(result.leaves, sizes) }
+  claim if succeeds { result.dimensions() == sizes }
   claim if succeeds {
     every index in 0..result.size { result.position(index) == index }
   }
@@ -104,6 +120,7 @@ fn checked(start: Int, leaves: [Leaf], outlines: [Outline]) -> Layout fails Prob
   proved require leaf_total(outlines) == leaves.size
   claim succeeds == fits(start, leaves)
   claim if succeeds { result.start == start and result.leaves == leaves }
+  claim if succeeds { result.outlines == outlines }
 
   size = flat.count(leaves) else fail :too_large
   bounds = flat.bounds(start, leaves) else fail :too_large
@@ -115,13 +132,22 @@ fn checked(start: Int, leaves: [Leaf], outlines: [Outline]) -> Layout fails Prob
 // For a layout whose offsets are among those of one that exists already.
 fn derived(start: Int, leaves: [Leaf], outlines: [Outline]) -> Layout {
   proved require leaf_total(outlines) == leaves.size
-  claim result.start == start and result.leaves == leaves
+  claim result.start == start and result.leaves == leaves and result.outlines == outlines
 
   checked(start, leaves, outlines) catch _ { panic("a view fits wherever its source does") }
 }
 
 fn unnested(start: Int, leaves: [Leaf]) -> Layout fails Problem {
-  checked(start, leaves, nesting.unnested(leaves.size))
+  claim succeeds == fits(start, leaves)
+  claim if succeeds { result.start == start and result.leaves == leaves }
+  claim if succeeds { result.dimensions() == leaves.map(leaf => Int(leaf.size)) }
+  claim if succeeds {
+    every outline in result.outlines { outline.leaf_count == 1 }
+  }
+
+  layout = checked(start, leaves, nesting.unnested(leaves.size))
+  proof of_unnested(layout)
+  layout
 }
 
 fn paired(sizes: [Int], strides: [Int]) -> List<Leaf> fails Problem {

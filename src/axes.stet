@@ -6,19 +6,37 @@ type Axis { leaves: List<Leaf>, outline: Outline }
   claim @outline.leaf_count == @leaves.size
 
 // The number of top-level axes.
-pub fn Layout.rank(self) -> Int { @outlines.size }
+pub fn Layout.rank(self) -> Int {
+  claim result == @dimensions().size
+
+  @outlines.size
+}
 
 // The size of each top-level axis.
-pub fn Layout.shape(self) -> List<Int> { @axes().map(axis => size_of(axis.leaves)) }
+pub fn Layout.shape(self) -> List<Int> {
+  claim result == @dimensions()
+
+  @axes().map(axis => size_of(axis.leaves))
+}
 
 // The offset of the element at one coordinate for each top-level axis. The coordinate of a nested
 // axis is an index into it.
 pub fn Layout.at(self, coordinates: [Int]) -> Int fails Problem {
+  claim succeeds == @has_point(coordinates)
+  claim if succeeds {
+    result == @position_at(coordinates) and 0 <= result < @storage_size
+  }
+
   check_rank(coordinates.size, @rank())
 
   var offset = @start, first = 0
   for at, coordinate in coordinates {
+    invariant first == leaf_total(@outlines[..at])
+    invariant is_inside(coordinates[..at], @dimensions()[..at])
+    invariant offset == @start + displacement(@parts()[..at], coordinates[..at])
+
     leaves = @leaves[first..first + @outlines[at].leaf_count]
+    prove leaves == @parts()[at].leaves
     first += leaves.size
 
     // Most axes are one leaf, which needs no division.
@@ -31,6 +49,7 @@ pub fn Layout.at(self, coordinates: [Int]) -> Int fails Problem {
     }
   }
 
+  prove @has_point(coordinates) and offset == @position_at(coordinates)
   offset
 }
 
@@ -65,9 +84,11 @@ pub fn Layout.flattened(self) -> Layout {
 }
 
 fn Layout.axes(self) -> List<Axis> {
+  claim result == @parts()
+
   var axes = List<Axis>(), first = 0
   for at, outline in @outlines {
-    invariant first == leaf_total(@outlines[..at])
+    invariant first == leaf_total(@outlines[..at]) and axes == @parts()[..at]
 
     axes.push(Axis { leaves: @leaves[first..first + outline.leaf_count], outline })
     first += outline.leaf_count
@@ -81,15 +102,25 @@ fn Layout.as_axis(self) -> Axis { Axis { leaves: @leaves, outline: nesting.group
 fn Axis.layout(self, start: Int) -> Layout { derived(start, @leaves, @outline.members()) }
 
 fn assembled(start: Int, axes: [Axis]) -> Layout fails Problem {
-  checked(start, axes.flat_map(axis => axis.leaves), axes.map(axis => axis.outline))
+  claim succeeds == fits(start, leaves_of(axes))
+  claim if succeeds { result.start == start and result.parts() == axes }
+
+  leaves = axes.flat_map(axis => axis.leaves)
+  outlines = axes.map(axis => axis.outline)
+  proof split_undoes_joining(axes, leaves, outlines)
+  checked(start, leaves, outlines)
 }
 
 // For axes whose offsets are among those of a layout that exists already.
 fn rearranged(start: Int, axes: [Axis]) -> Layout {
-  derived(start, axes.flat_map(axis => axis.leaves), axes.map(axis => axis.outline))
+  claim result.start == start and result.parts() == axes
+
+  assembled(start, axes) catch _ { panic("a view fits wherever its source does") }
 }
 
 fn size_of(leaves: [Leaf]) -> Int {
+  claim result == elements(leaves)
+
   flat.count(leaves) else panic("a part of a layout has no more elements than an Int holds")
 }
 

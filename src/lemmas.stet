@@ -2,14 +2,38 @@
 import ./flat { Count, Leaf, agree, elements, same_sizes, travel }
 
 // An index into two lists of leaves is an index into each.
-pub proof fn travel_of_joined(slow: [Leaf], fast: [Leaf], index: Count) {
-  require elements(fast) > 0
+pub proof fn travel_of_joined(slow: [Leaf], fast: [Leaf], index: Int) {
+  require index >= 0, elements(fast) > 0
   claim travel(slow + fast, index) == travel(slow, index / elements(fast)) + travel(fast, index)
 
   if fast.last() is some(last) {
     rest = fast[..fast.size - 1]
     travel_of_joined(slow, rest, index / last.size)
     divide_twice(index, last.size, elements(rest))
+  }
+}
+
+// The same, for an index that's made from one into each list.
+pub proof fn travel_of_pair(slow: [Leaf], fast: [Leaf], i: Int, j: Int) {
+  require 0 <= i < elements(slow), 0 <= j < elements(fast)
+  claim 0 <= i * elements(fast) + j < elements(slow + fast)
+  claim travel(slow + fast, i * elements(fast) + j) == travel(slow, i) + travel(fast, j)
+
+  elements_of_joined(slow, fast)
+  takes_apart(i, elements(fast), j)
+  travel_of_joined(slow, fast, i * elements(fast) + j)
+  travel_wraps(fast, i, j)
+}
+
+// An index that goes past the last element starts again at the first.
+pub proof fn travel_wraps(leaves: [Leaf], laps: Int, index: Int) {
+  require laps >= 0, index >= 0
+  claim travel(leaves, laps * elements(leaves) + index) == travel(leaves, index)
+
+  if leaves.last() is some(last) and last.size > 0 {
+    rest = leaves[..leaves.size - 1]
+    travel_wraps(rest, laps, index / last.size)
+    takes_apart(laps * elements(rest) + index / last.size, last.size, index % last.size)
   }
 }
 
