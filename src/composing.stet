@@ -4,11 +4,22 @@ part of layouts
 // The layout whose offset at each index is `self.offset(inner.offset(index))`. It has the shape of
 // `inner`, whose leaves are split into nested ones where a single stride won't do.
 pub fn Layout.compose(self, inner: Layout) -> Layout fails Problem {
-  claim if succeeds { result.size == inner.size }
+  claim if succeeds {
+    result.size == inner.size and result.dimensions() == inner.dimensions()
+  }
+
   claim if succeeds {
     every index in 0..inner.size {
       0 <= inner.position(index) < @size
         and result.position(index) == @position(inner.position(index))
+    }
+  }
+
+  claim if succeeds {
+    every point: [Int] {
+      if inner.has_point(point) {
+        result.position_at(point) == @position(inner.position_at(point))
+      }
     }
   }
 
@@ -21,6 +32,9 @@ pub fn Layout.compose(self, inner: Layout) -> Layout fails Problem {
     // Cutting changes none of the inner offsets.
     invariant agree(pieces, inner.leaves[..at])
     invariant counts.size == at and counts.sum() == pieces.size
+    invariant every end in 0..=at {
+      elements(pieces[..counts[..end].sum()]) == elements(inner.leaves[..end])
+    }
 
     split = chain.cut(outer, inner.start, leaf) else fail :not_strided
     proof lemmas.joined_agree(inner.leaves[..at], [leaf], pieces, split)
@@ -30,13 +44,28 @@ pub fn Layout.compose(self, inner: Layout) -> Layout fails Problem {
 
   both = chain.chain(outer, inner.start, pieces) else fail :not_strided
   proof lemmas.same_sizes_same_elements(both.leaves, pieces)
-  derived(@start + both.start, both.leaves, nesting.refined(inner.outlines, counts))
+  composed = derived(@start + both.start, both.leaves, nesting.refined(inner.outlines, counts))
+
+  // Each axis was cut into pieces with as many elements as it had.
+  prove every axis in 0..=inner.outlines.size {
+    composed.elements_before(axis) == inner.elements_before(axis)
+  } by {
+    end = counts[..leaf_total(inner.outlines[..axis])].sum()
+    lemmas.same_sizes_same_elements(both.leaves[..end], pieces[..end])
+  }
+
+  proof same_breaks_same_shape(inner, composed)
+  composed
 }
 
 // This layout's shape, for when it has no elements and so no stride matters.
 fn Layout.emptied(self, start: Int) -> Layout {
-  claim result.size == @size
+  claim result.size == @size and result.dimensions() == @dimensions()
+  claim result.start == start and flat.same_sizes(result.leaves, @leaves)
 
   leaves = @leaves.map(leaf => Leaf { ..leaf, stride: 0 })
-  derived(start, leaves, @outlines)
+  emptied = derived(start, leaves, @outlines)
+  proof lemmas.same_sizes_same_elements(leaves, @leaves)
+  proof same_sizes_same_shape(emptied, self)
+  emptied
 }

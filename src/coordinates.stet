@@ -141,3 +141,43 @@ pub spec fn dot(point: [Int], strides: [Int]) -> Int {
   last = point.size - 1
   dot(point[..last], strides[..last]) + point[last] * strides[last]
 }
+
+// Strides play no part in a shape.
+proof fn same_sizes_same_shape(a: Layout, b: Layout) {
+  require a.outlines == b.outlines, flat.same_sizes(a.leaves, b.leaves)
+  claim a.dimensions() == b.dimensions()
+
+  prove every axis in 0..a.outlines.size { a.dimensions()[axis] == b.dimensions()[axis] } by {
+    lemmas.same_sizes_same_elements(a.parts()[axis].leaves, b.parts()[axis].leaves)
+  }
+}
+
+// How many elements the first so many axes have between them.
+spec fn Layout.elements_before(self, axis: Int) -> Int {
+  require 0 <= axis <= @outlines.size
+
+  elements(@leaves[..leaf_total(@outlines[..axis])])
+}
+
+proof fn one_more_axis(layout: Layout, axis: Int) {
+  require 0 <= axis < layout.outlines.size
+  claim layout.elements_before(axis + 1) == layout.elements_before(axis) * layout.dimensions()[axis]
+  claim layout.size == 0 or layout.elements_before(axis) > 0
+
+  first = leaf_total(layout.outlines[..axis])
+  end = leaf_total(layout.outlines[..axis + 1])
+  lemmas.elements_of_slices(layout.leaves[..end], first)
+  lemmas.elements_of_slices(layout.leaves, first)
+}
+
+// Two layouts have one shape if their axes end after the same numbers of elements.
+proof fn same_breaks_same_shape(a: Layout, b: Layout) {
+  require a.size > 0, a.outlines.size == b.outlines.size
+  require every axis in 0..=a.outlines.size { a.elements_before(axis) == b.elements_before(axis) }
+  claim a.dimensions() == b.dimensions()
+
+  prove every axis in 0..a.outlines.size { a.dimensions()[axis] == b.dimensions()[axis] } by {
+    one_more_axis(a, axis)
+    one_more_axis(b, axis)
+  }
+}

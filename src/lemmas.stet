@@ -43,6 +43,14 @@ pub proof fn elements_of_joined(slow: [Leaf], fast: [Leaf]) {
   if fast.size > 0 { elements_of_joined(slow, fast[..fast.size - 1]) }
 }
 
+pub proof fn elements_of_slices(leaves: [Leaf], at: Int) {
+  require 0 <= at <= leaves.size
+  claim elements(leaves) == elements(leaves[..at]) * elements(leaves[at..])
+
+  elements_of_joined(leaves[..at], leaves[at..])
+  prove leaves[..at] + leaves[at..] == leaves
+}
+
 // Lists of leaves can be replaced piece by piece.
 pub proof fn joined_agree(slow: [Leaf], fast: [Leaf], new_slow: [Leaf], new_fast: [Leaf]) {
   require agree(new_slow, slow), agree(new_fast, fast)

@@ -12,13 +12,16 @@ pub fn Layout.merged(self) -> Layout {
 
 // Merges leaves only inside each top-level axis, so that the shape and the coordinates stay.
 pub fn Layout.merged_within_axes(self) -> Layout {
-  claim result.has_offsets_of(self)
+  claim result.has_offsets_of(self) and result.dimensions() == @dimensions()
 
   var leaves = List<Leaf>(), outlines = List<Outline>(), first = 0
+  spec var done: [Axis] = []
   for at, outline in @outlines {
     invariant first == leaf_total(@outlines[..at]) and leaf_total(outlines) == leaves.size
     invariant first <= @leaves.size and agree(leaves, @leaves[..first])
     invariant is_within(0, leaves, @leaves[..first])
+    invariant leaves == leaves_of(done) and outlines == done.map(axis => axis.outline)
+    invariant sizes_of(done) == @dimensions()[..at]
 
     axis = @leaves[first..first + outline.leaf_count]
     proof ranges.slice_is_within(@leaves, first, first + axis.size)
@@ -28,10 +31,12 @@ pub fn Layout.merged_within_axes(self) -> Layout {
     prove @leaves[..first] + axis == @leaves[..first + axis.size]
     leaves.extend(fewer)
     outlines.push(nesting.group(nesting.unnested(fewer.size)))
+    spec done = done + [Axis { leaves: fewer, outline: outlines[at] }]
     first += axis.size
   }
 
   proof if @size > 0 { ranges.agreeing_have_one_range(leaves, @leaves) }
+  proof split_undoes_joining(done, leaves, outlines)
   Layout { ..self, leaves, outlines }
 }
 

@@ -12,6 +12,11 @@ pub type Reshape =
 pub fn Layout.reshape(self, shape: [Int]) -> Reshape fails Problem {
   claim if succeeds and result is :free(view) { view.has_offsets_of(self) }
   claim if succeeds and result is :free(view) { has_sizes(view.leaves, shape) }
+  claim if succeeds and result is :free(view) {
+    view.dimensions() == shape and every point: [Int] {
+      if is_inside(point, shape) { view.position_at(point) == @position(index_at(point, shape)) }
+    }
+  }
 
   indexes = row_major(shape)
   if indexes.size != @size { fail :different_size(@size, indexes.size) }
@@ -21,5 +26,7 @@ pub fn Layout.reshape(self, shape: [Int]) -> Reshape fails Problem {
   both =
     chain.chain(flat.merged(@leaves), 0, indexes.leaves) else return :needs_copy(indexes, @runs())
   proof lemmas.same_sizes_same_elements(both.leaves, indexes.leaves)
-  :free(derived(@start + both.start, both.leaves, indexes.outlines))
+  view = derived(@start + both.start, both.leaves, indexes.outlines)
+  proof same_sizes_same_shape(view, indexes)
+  :free(view)
 }
