@@ -11,6 +11,7 @@ part src/copying
 part src/inverting
 part src/merging
 part src/notation
+part src/rearranging
 part src/reshaping
 part src/tiling
 part src/views
@@ -71,6 +72,7 @@ pub proof fn storage_is_tight(layout: Layout) {
 // A layout with these sizes and strides. A stride may be 0, or negative if `start` leaves room.
 pub fn Layout.new(sizes: [Int], strides: [Int], start: Int = 0) -> Layout fails Problem {
   claim if succeeds { result.start == start and has_sizes(result.leaves, sizes) }
+  claim if succeeds { result.leaves.map(leaf => leaf.stride) == strides }
   claim if succeeds { result.dimensions() == sizes and strides.size == sizes.size }
   claim if succeeds {
     every point: [Int] {

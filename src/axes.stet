@@ -56,6 +56,11 @@ pub fn Layout.at(self, coordinates: [Int]) -> Int fails Problem {
 // The elements along one axis, with every other coordinate at 0. If that axis is nested, the
 // result's axes are its members.
 pub fn Layout.axis(self, axis: Int) -> Layout fails Problem {
+  claim succeeds == (0 <= axis < @dimensions().size)
+  claim if succeeds {
+    result.start == @start and result.leaves == @parts()[axis].leaves
+  }
+
   check_axis(axis, @rank())
   @axes()[axis].layout(@start)
 }

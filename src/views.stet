@@ -4,6 +4,20 @@ part of layouts
 // Keeps every `step`th coordinate in `from..to` along one axis. On a nested axis it's refused if
 // the range cuts across the members unevenly.
 pub fn Layout.slice(self, axis: Int, from: Int, to: Int, step: Int = 1) -> Layout fails Problem {
+  claim if succeeds { 0 <= axis < @dimensions().size and step >= 1 }
+  claim if succeeds { 0 <= from <= to <= @dimensions()[axis] }
+  claim if succeeds {
+    result.dimensions() == @dimensions().with_item_at(axis, (to - from + step - 1) / step)
+  }
+
+  claim if succeeds {
+    every point: [Int] {
+      if result.has_point(point) {
+        result.shows(point, self, point.with_item_at(axis, from + point[axis] * step))
+      }
+    }
+  }
+
   line = @axis(axis)
   check_range(from, to, line.size)
   if step < 1 { fail :not_positive(step) }
@@ -12,51 +26,161 @@ pub fn Layout.slice(self, axis: Int, from: Int, to: Int, step: Int = 1) -> Layou
   sliced = line.compose(kept)
   var axes = @axes()
   axes[axis] = sliced.as_axis()
-  rearranged(sliced.start, axes)
+  view = rearranged(sliced.start, axes)
+  prove kept.leaves.size == 1 and kept.leaves[0].stride == step
+  prove kept.size == (to - from + step - 1) / step
+  prove every point: [Int] {
+    if view.has_point(point) {
+      view.shows(point, self, point.with_item_at(axis, from + point[axis] * step))
+    }
+  } by {
+    prove 0 <= point[axis] < kept.size
+    prove kept.position(point[axis]) == from + point[axis] * step
+    replaced_axis(view, self, axis, point, from + point[axis] * step)
+  }
+
+  view
 }
 
 // Fixes one axis at a coordinate, which leaves a layout with one axis fewer.
 pub fn Layout.select(self, axis: Int, coordinate: Int) -> Layout fails Problem {
+  claim succeeds == (0 <= axis < @dimensions().size and 0 <= coordinate < @dimensions()[axis])
+  claim if succeeds { result.dimensions() == @dimensions().without(axis) }
+  claim if succeeds {
+    every point: [Int] {
+      if @has_point(point) and point[axis] == coordinate {
+        result.shows(point.without(axis), self, point)
+      }
+    }
+  }
+
   start = @axis(axis).offset(coordinate)
   var axes = @axes()
   _ = axes.remove(axis)
-  rearranged(start, axes)
+  view = rearranged(start, axes)
+  prove view.parts() == @parts().without(axis) and view.dimensions() == @dimensions().without(axis)
+  prove every point: [Int] {
+    if @has_point(point) and point[axis] == coordinate {
+      view.shows(point.without(axis), self, point)
+    }
+  } by {
+    without_axis(@parts(), point, axis)
+  }
+
+  view
 }
 
 // Runs one axis backward.
 pub fn Layout.flipped(self, axis: Int) -> Layout fails Problem {
+  claim succeeds == (0 <= axis < @dimensions().size)
+  claim if succeeds { result.dimensions() == @dimensions() }
+  claim if succeeds {
+    every point: [Int] {
+      if result.has_point(point) {
+        result.shows(point, self, point.with_item_at(axis, @dimensions()[axis] - 1 - point[axis]))
+      }
+    }
+  }
+
   check_axis(axis, @rank())
 
-  var axes = @axes(), start = @start
-  for edit leaf in axes[axis].leaves {
+  var axes = @axes()
+  start = axes[axis].flip(@start)
+  view = rearranged(start, axes)
+  proof lemmas.same_sizes_same_elements(axes[axis].leaves, @parts()[axis].leaves)
+  prove view.dimensions() == @dimensions()
+  prove every point: [Int] {
+    if view.has_point(point) {
+      view.shows(point, self, point.with_item_at(axis, @dimensions()[axis] - 1 - point[axis]))
+    }
+  } by {
+    mirror_counts_back(axes[axis].leaves, @parts()[axis].leaves, point[axis])
+    replaced_axis(view, self, axis, point, @dimensions()[axis] - 1 - point[axis])
+  }
+
+  view
+}
+
+// Turns each leaf around, and returns the offset at which the axis used to end.
+fn Axis.flip(edit self, start: Int) -> Int {
+  claim mirrors(@leaves, old @leaves)
+  claim result == start + lowest(old @leaves) + highest(old @leaves)
+
+  var end = start
+  spec before = @leaves
+  for at in 0..@leaves.size {
+    invariant @leaves.size == before.size and @leaves[at..] == before[at..]
+    invariant mirrors(@leaves[..at], before[..at])
+    invariant end == start + lowest(before[..at]) + highest(before[..at])
+
+    edit leaf = @leaves[at]
     if leaf.size > 1 {
-      start += (leaf.size - 1) * leaf.stride
+      end += (leaf.size - 1) * leaf.stride
       leaf.stride = -leaf.stride
     }
   }
 
-  rearranged(start, axes)
+  end
 }
 
 // Reverses the order of the top-level axes, which for a matrix swaps its rows and columns.
-pub fn Layout.transposed(self) -> Layout { rearranged(@start, @axes().reversed()) }
+pub fn Layout.transposed(self) -> Layout {
+  claim result.dimensions() == @dimensions().reversed()
+  claim every point: [Int] {
+    if @has_point(point) { result.shows(point.reversed(), self, point) }
+  }
+
+  spec order = range_list(0, @outlines.size).reversed()
+  prove @parts().reversed() == picked(@parts(), order)
+  view = rearranged(@start, @axes().reversed())
+  prove every point: [Int] {
+    if @has_point(point) { view.shows(point.reversed(), self, point) }
+  } by {
+    reordered_axes(view, self, order, point)
+    prove point.reversed() == picked(point, order)
+  }
+
+  view
+}
 
 // Reorders the top-level axes, so that the result's axis `n` is this one's axis `order[n]`.
 pub fn Layout.permuted(self, order: [Int]) -> Layout fails Problem {
+  claim succeeds == (order.size == @dimensions().size and are_different_axes(order, order.size))
+  claim if succeeds { result.dimensions() == picked(@dimensions(), order) }
+  claim if succeeds {
+    every point: [Int] {
+      if @has_point(point) { result.shows(picked(point, order), self, point) }
+    }
+  }
+
   check_rank(order.size, @rank())
 
   var seen = Set<Int>()
-  for axis in order {
+  for at, axis in order {
+    invariant are_different_axes(order[..at], order.size)
+    invariant every other: Int { seen.has(other) == order[..at].has(other) }
+
     check_axis(axis, @rank())
     if seen.has(axis) { fail :repeated_axis(axis) }
     seen.add(axis)
   }
 
   axes = @axes()
-  rearranged(@start, order.map(axis => axes[axis]))
+  view = rearranged(@start, order.map(axis => axes[axis]))
+  prove every point: [Int] {
+    if @has_point(point) { view.shows(picked(point, order), self, point) }
+  } by {
+    reordered_axes(view, self, order, point)
+  }
+
+  view
 }
 
 // The same layout, moved so that its first element is at `start`.
 pub fn Layout.starting_at(self, start: Int) -> Layout fails Problem {
+  claim succeeds == fits(start, @leaves)
+  claim if succeeds { result.start == start and result.leaves == @leaves }
+  claim if succeeds { result.dimensions() == @dimensions() }
+
   checked(start, @leaves, @outlines)
 }

@@ -1,0 +1,108 @@
+// What becomes of an element when axes are removed, replaced or reordered. This is all proof code.
+part of layouts
+
+// Whether `point` is an element of this layout, at the offset of the element `source` of another.
+pub spec fn Layout.shows(self, point: [Int], other: Layout, source: [Int]) -> Bool {
+  @has_point(point) and other.has_point(source) and @position_at(point) == other.position_at(source)
+}
+
+// Any one axis can be taken out of the sum.
+proof fn without_axis(axes: [Axis], point: [Int], at: Int) {
+  require point.size == axes.size, 0 <= at < axes.size
+  claim displacement(axes, point)
+    == displacement(axes.without(at), point.without(at)) + travel(axes[at].leaves, point[at])
+
+  last = axes.size - 1
+  if at < last {
+    without_axis(axes[..last], point[..last], at)
+    prove axes.without(at)[..last - 1] == axes[..last].without(at)
+    prove point.without(at)[..last - 1] == point[..last].without(at)
+  } else {
+    prove axes.without(at) == axes[..last] and point.without(at) == point[..last]
+  }
+}
+
+// If one axis is replaced by a view of itself, the whole layout is a view of what it was.
+proof fn replaced_axis(view: Layout, whole: Layout, at: Int, point: [Int], coordinate: Int) {
+  require view.has_point(point), 0 <= at < point.size, whole.outlines.size == point.size
+  require view.parts() == whole.parts().with_item_at(at, view.parts()[at])
+  require 0 <= coordinate < whole.dimensions()[at]
+  require view.start + travel(view.parts()[at].leaves, point[at])
+    == whole.start + travel(whole.parts()[at].leaves, coordinate)
+  claim view.shows(point, whole, point.with_item_at(at, coordinate))
+
+  source = point.with_item_at(at, coordinate)
+  without_axis(view.parts(), point, at)
+  without_axis(whole.parts(), source, at)
+  prove view.parts().without(at) == whole.parts().without(at)
+  prove source.without(at) == point.without(at)
+}
+
+// A leaf that runs the other way, from where this one ends.
+spec fn is_mirror(mirror: Leaf, leaf: Leaf) -> Bool {
+  mirror.size == leaf.size and (leaf.size <= 1 or mirror.stride == -leaf.stride)
+}
+
+spec fn mirrors(mirror: [Leaf], leaves: [Leaf]) -> Bool {
+  mirror.size == leaves.size and every at in 0..leaves.size { is_mirror(mirror[at], leaves[at]) }
+}
+
+// Mirroring every leaf counts the elements from the end.
+proof fn mirror_counts_back(mirror: [Leaf], leaves: [Leaf], index: Int) {
+  require mirrors(mirror, leaves), 0 <= index < elements(leaves)
+  claim lowest(leaves) + highest(leaves) + travel(mirror, index)
+    == travel(leaves, elements(leaves) - 1 - index)
+
+  if leaves.last() is some(last) {
+    rest = leaves[..leaves.size - 1]
+    mirror_counts_back(mirror[..rest.size], rest, index / last.size)
+    lemmas.takes_apart(
+      elements(rest) - 1 - index / last.size,
+      last.size,
+      last.size - 1 - index % last.size,
+    )
+  }
+}
+
+// Whether these are axes of a layout of this rank, with none listed twice.
+pub spec fn are_different_axes(order: [Int], rank: Int) -> Bool {
+  every at in 0..order.size {
+    0 <= order[at] < rank and every earlier in 0..at { order[earlier] != order[at] }
+  }
+}
+
+spec fn picked<T: Exact>(items: [T], order: [Int]) -> [T] {
+  require every at in order { 0 <= at < items.size }
+
+  order.map(at => items[at])
+}
+
+// The distances along the axes add up to the same in any order.
+proof fn order_is_ignored(axes: [Axis], point: [Int], order: [Int]) {
+  require point.size == axes.size, are_different_axes(order, axes.size), order.size >= axes.size
+  claim order.size == axes.size
+  claim displacement(picked(axes, order), picked(point, order)) == displacement(axes, point)
+  decreases axes.size
+
+  if axes.size > 0 {
+    last = axes.size - 1
+    if order.find(last) is some(at) {
+      order_is_ignored(axes[..last], point[..last], order.without(at))
+      without_axis(picked(axes, order), picked(point, order), at)
+      prove picked(axes, order).without(at) == picked(axes[..last], order.without(at))
+      prove picked(point, order).without(at) == picked(point[..last], order.without(at))
+    } else {
+      order_is_ignored(axes[..last], point[..last], order)
+    }
+  } else {
+    prove order.size == 0 or order[0] < 0
+  }
+}
+
+proof fn reordered_axes(view: Layout, whole: Layout, order: [Int], point: [Int]) {
+  require whole.has_point(point), order.size == point.size, are_different_axes(order, point.size)
+  require view.start == whole.start, view.parts() == picked(whole.parts(), order)
+  claim view.shows(picked(point, order), whole, point)
+
+  order_is_ignored(whole.parts(), point, order)
+}
