@@ -13,6 +13,7 @@ part src/merging
 part src/notation
 part src/rearranging
 part src/reshaping
+part src/tile_proofs
 part src/tiling
 part src/views
 
