@@ -22,6 +22,7 @@ import ./src/chain
 import ./src/flat { agree, elements, has_sizes, travel }
 import ./src/lemmas
 import ./src/nesting { Mark, Outline, leaf_total }
+import ./src/odometer { Wheel }
 import ./src/problem
 import ./src/ranges { capacity, fits, highest, is_within, lowest }
 

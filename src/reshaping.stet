@@ -18,6 +18,14 @@ pub fn Layout.reshape(self, shape: [Int]) -> Reshape fails Problem {
     }
   }
 
+  claim if succeeds and result is :needs_copy(packed, runs) {
+    runs.layout() == self
+      and runs.done() == 0
+      and packed.dimensions() == shape
+      and packed.size == @size
+      and every index in 0..@size { packed.position(index) == index }
+  }
+
   indexes = row_major(shape)
   if indexes.size != @size { fail :different_size(@size, indexes.size) }
   if @size == 0 { return :free(indexes.emptied(@start)) }

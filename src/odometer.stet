@@ -1,0 +1,113 @@
+// Visiting the elements of some leaves in order, without a division for each one.
+import ./flat { Leaf, elements, travel }
+import ./lemmas
+import ./ranges { highest, lowest }
+
+pub data Wheel { leaf: Leaf, turns: Int = 0 }
+
+pub spec fn leaves_on(wheels: [Wheel]) -> [Leaf] { wheels.map(wheel => wheel.leaf) }
+
+pub spec fn is_set(wheels: [Wheel]) -> Bool {
+  every wheel in wheels { 0 <= wheel.turns < wheel.leaf.size }
+}
+
+// The index that the wheels show.
+pub spec fn reading(wheels: [Wheel]) -> Int {
+  last = wheels.last() else return 0
+  reading(wheels[..wheels.size - 1]) * last.leaf.size + last.turns
+}
+
+// How far that element is from the first one.
+pub spec fn moved(wheels: [Wheel]) -> Int { wheels.sum(wheel => wheel.turns * wheel.leaf.stride) }
+
+// Sets a wheel for each leaf at the first element.
+pub fn wheels_for(leaves: [Leaf]) -> List<Wheel> {
+  claim leaves_on(result) == leaves and reading(result) == 0 and moved(result) == 0
+  claim elements(leaves) == 0 or is_set(result)
+
+  wheels = leaves.map(leaf => Wheel { leaf })
+  proof begins_at_zero(wheels)
+  wheels
+}
+
+// Goes on to the next element, or from the last to the first, and keeps `offset` in step.
+pub inline fn turn(edit wheels: List<Wheel>, edit offset: Int) {
+  proved require is_set(wheels)
+  claim leaves_on(wheels) == leaves_on(old wheels) and is_set(wheels)
+  claim offset - moved(wheels) == old offset - moved(old wheels)
+  claim reading(wheels) == reading(old wheels) + 1
+    or reading(old wheels) + 1 == elements(leaves_on(wheels))
+
+  spec before = wheels
+  spec start = offset - moved(wheels)
+  proof counts_up(before)
+  for at in reverse 0..wheels.size {
+    invariant wheels.size == before.size and wheels[..at] == before[..at]
+    invariant turned(before) == turned(before[..at]) + wheels[at..]
+    invariant offset == start + moved(wheels)
+
+    edit wheel = wheels[at]
+    if wheel.turns + 1 < wheel.leaf.size {
+      wheel.turns += 1
+      offset += wheel.leaf.stride
+      prove wheels == turned(before)
+      return
+    }
+
+    offset -= wheel.turns * wheel.leaf.stride
+    wheel.turns = 0
+  }
+
+  prove wheels == turned(before)
+}
+
+spec fn turned(wheels: [Wheel]) -> [Wheel] {
+  claim result.size == wheels.size
+
+  last = wheels.last() else return []
+  rest = wheels[..wheels.size - 1]
+  if last.turns + 1 < last.leaf.size {
+    rest + [Wheel { ..last, turns: last.turns + 1 }]
+  } else {
+    turned(rest) + [Wheel { ..last, turns: 0 }]
+  }
+}
+
+proof fn counts_up(wheels: [Wheel]) {
+  require is_set(wheels)
+  claim leaves_on(turned(wheels)) == leaves_on(wheels) and is_set(turned(wheels))
+  claim reading(turned(wheels)) == reading(wheels) + 1
+    or reading(wheels) + 1 == elements(leaves_on(wheels))
+
+  if wheels.size > 0 {
+    rest = wheels[..wheels.size - 1]
+    counts_up(rest)
+    prove leaves_on(wheels)[..rest.size] == leaves_on(rest)
+  }
+}
+
+// The wheels have moved as far as the element that they show.
+pub proof fn shows_an_element(wheels: [Wheel]) {
+  require is_set(wheels)
+  claim 0 <= reading(wheels) < elements(leaves_on(wheels))
+  claim moved(wheels) == travel(leaves_on(wheels), reading(wheels))
+
+  if wheels.last() is some(last) {
+    rest = wheels[..wheels.size - 1]
+    shows_an_element(rest)
+    lemmas.takes_apart(reading(rest), last.leaf.size, last.turns)
+    prove leaves_on(wheels)[..rest.size] == leaves_on(rest)
+  }
+}
+
+proof fn begins_at_zero(wheels: [Wheel]) {
+  require every wheel in wheels { wheel.turns == 0 }
+  claim reading(wheels) == 0 and moved(wheels) == 0
+  claim elements(leaves_on(wheels)) == 0 or is_set(wheels)
+
+  if wheels.size > 0 {
+    rest = wheels[..wheels.size - 1]
+    begins_at_zero(rest)
+    prove leaves_on(wheels)[..rest.size] == leaves_on(rest)
+  }
+}
