@@ -20,6 +20,7 @@ part src/views
 import scan
 import ./src/chain
 import ./src/flat { agree, elements, has_sizes, travel }
+import ./src/ladder as ladders
 import ./src/lemmas
 import ./src/nesting { Mark, Outline, leaf_total }
 import ./src/odometer { Wheel }

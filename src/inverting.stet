@@ -2,36 +2,32 @@
 // are left free.
 part of layouts
 
-// A leaf, walked toward higher offsets. One step adds `stride` to the offset, and `weight` to the
-// index.
-type Rung { size: Count, stride: Count, weight: Int } where size >= 2
-
-// The leaves that have more than one element, from the smallest stride to the largest, with the
-// offset and the index of the lowest element.
-type Ladder { rungs: List<Rung>, offset: Int, index: Int }
-
 // The layout that takes each offset back to its index. It's refused unless this one uses each
 // offset from 0 to `size - 1` exactly once. For a layout with gaps, see `index_of`.
 pub fn Layout.inverse(self) -> Layout fails Problem {
   claim if succeeds { result.size == @size }
   claim if succeeds {
-    every index in 0..@size { result.position(@position(index)) == index }
+    every index in 0..@size {
+      @position(index) < @size and result.position(@position(index)) == index
+    }
   }
 
   if @size == 0 { return self }
 
-  ladder = @ladder()
+  ladder = ladders.of(@start, @leaves)
   if ladder.offset != 0 { fail :not_one_to_one }
   var leaves = List<Leaf>(), covered = 1
-  for rung in ladder.rungs {
+  for at, rung in ladder.rungs {
+    invariant covered == elements(leaves) and ladders.leads_back(leaves, ladder.rungs[..at])
+
     if rung.stride != covered { fail :not_one_to_one }
-    leaves.push(Leaf { size: rung.size, stride: rung.weight })
+    proof ladders.leads_back_further(leaves, ladder.rungs[..at], rung)
+    prove ladder.rungs[..at] + [rung] == ladder.rungs[..at + 1]
+    leaves.insert(0, Leaf { size: rung.size, stride: rung.weight })
     covered *= rung.size
   }
 
-  inverse = derived(ladder.index, leaves.reversed(), nesting.unnested(leaves.size))
-  if inverse.size != @size or not inverse.undoes(self) { panic("the inverse is wrong") }
-  inverse
+  derived(ladder.index, leaves, nesting.unnested(leaves.size))
 }
 
 // The index of the element at an offset, or none if no element is there. It's refused unless each
@@ -39,7 +35,7 @@ pub fn Layout.inverse(self) -> Layout fails Problem {
 pub fn Layout.index_of(self, offset: Int) -> Int? fails Problem {
   if @size == 0 { return none }
 
-  ladder = @ladder()
+  ladder = ladders.of(@start, @leaves)
   var reach = 0
   for rung in ladder.rungs {
     if rung.stride <= reach { fail :tangled }
@@ -75,8 +71,9 @@ pub fn Layout.complement(self, total: Int) -> Layout fails Problem {
 fn Layout.gaps(self) -> (List<Leaf>, Int) fails Problem {
   claim if succeeds { 0 < elements(result.0) <= result.1 }
 
-  ladder = @ladder()
-  if @size == 0 or ladder.offset != 0 { fail :not_a_tile }
+  if @size == 0 { fail :not_a_tile }
+  ladder = ladders.of(@start, @leaves)
+  if ladder.offset != 0 { fail :not_a_tile }
 
   var gaps = List<Leaf>(), period = 1
   for rung in ladder.rungs {
@@ -90,32 +87,4 @@ fn Layout.gaps(self) -> (List<Leaf>, Int) fails Problem {
   }
 
   (gaps, period)
-}
-
-fn Layout.ladder(self) -> Ladder {
-  var ladder = Ladder { rungs: [], offset: @start, index: 0 }, weight = 1
-  for leaf in reverse @leaves {
-    if leaf.size <= 1 { continue }
-    if leaf.stride < 0 {
-      ladder.offset += (leaf.size - 1) * leaf.stride
-      ladder.index += (leaf.size - 1) * weight
-      ladder.rungs.push(Rung { size: leaf.size, stride: -leaf.stride, weight: -weight })
-    } else {
-      ladder.rungs.push(Rung { size: leaf.size, stride: leaf.stride, weight })
-    }
-
-    weight *= leaf.size
-  }
-
-  ladder.rungs.sort_by(rung => rung.stride)
-  ladder
-}
-
-fn Layout.undoes(self, other: Layout) -> Bool {
-  claim if result {
-    every index in 0..other.size { @position(other.position(index)) == index }
-  }
-
-  both = @compose(other) catch _ { return false }
-  both.start == 0 and both.is_contiguous()
 }

@@ -117,7 +117,7 @@ pub proof fn same_sizes_same_elements(a: [Leaf], b: [Leaf]) {
   if a.size > 0 { same_sizes_same_elements(a[..a.size - 1], b[..b.size - 1]) }
 }
 
-proof fn divide_twice(n: Int, a: Int, b: Int) {
+pub proof fn divide_twice(n: Int, a: Int, b: Int) {
   require n >= 0, a > 0, b > 0
   claim n / a / b == n / (a * b)
   claim n % (a * b) == n / a % b * a + n % a
