@@ -19,8 +19,9 @@ part src/views
 
 import scan
 import ./src/chain
+import ./src/filling
 import ./src/flat { agree, elements, has_sizes, travel }
-import ./src/ladder as ladders
+import ./src/ladder as ladders { Ladder }
 import ./src/lemmas
 import ./src/nesting { Mark, Outline, leaf_total }
 import ./src/odometer { Wheel }

@@ -67,9 +67,23 @@ pub fn Layout.axis(self, axis: Int) -> Layout fails Problem {
 
 // Makes each of these layouts one axis of a new one, whose offsets are sums of theirs.
 pub fn nest(parts: [Layout]) -> Layout fails Problem {
+  claim if succeeds { result.dimensions() == parts.map(part => Int(part.size)) }
+  claim if succeeds {
+    every point: [Int] {
+      if result.has_point(point) { result.position_at(point) == summed(parts, point) }
+    }
+  }
+
   var start = 0
   for part in parts { start = start.checked_add(part.start) else fail :too_large }
-  assembled(start, parts.map(part => part.as_axis()))
+  nested = assembled(start, parts.map(part => part.as_axis()))
+  prove every point: [Int] {
+    if nested.has_point(point) { nested.position_at(point) == summed(parts, point) }
+  } by {
+    parts_add_up(parts, nested.parts(), point)
+  }
+
+  nested
 }
 
 // Nests the axes in `from..to` inside a single axis. No offset changes.

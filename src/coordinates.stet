@@ -181,3 +181,23 @@ proof fn same_breaks_same_shape(a: Layout, b: Layout) {
     one_more_axis(b, axis)
   }
 }
+
+// The sum of the offsets that each layout has at its own index.
+pub spec fn summed(parts: [Layout], indexes: [Int]) -> Int {
+  require indexes.size == parts.size
+
+  if parts.size == 0 { return 0 }
+  last = parts.size - 1
+  summed(parts[..last], indexes[..last]) + parts[last].position(indexes[last])
+}
+
+proof fn parts_add_up(parts: [Layout], axes: [Axis], point: [Int]) {
+  require axes.size == parts.size, point.size == parts.size
+  require every at in 0..parts.size { axes[at].leaves == parts[at].leaves }
+  claim summed(parts, point) == parts.sum(part => part.start) + displacement(axes, point)
+
+  if parts.size > 0 {
+    last = parts.size - 1
+    parts_add_up(parts[..last], axes[..last], point[..last])
+  }
+}

@@ -57,34 +57,78 @@ pub fn Layout.index_of(self, offset: Int) -> Int? fails Problem {
 // Where to put copies of this layout so that they use each offset from 0 to `total - 1` exactly
 // once. The places are in rising order.
 pub fn Layout.complement(self, total: Int) -> Layout fails Problem {
+  claim if succeeds { @fills(result, total) }
+
   if total < 0 { fail :negative_size(total) }
 
-  (gaps, period) = @gaps()
+  ladder = @ladder_of_tile()
+  (gaps, period) = filling.gaps(ladder.rungs)
   if total % period != 0 { fail :does_not_divide(period, total) }
   blocks = Leaf { size: total / period, stride: period }
+  proof filling.fills_with_copies(gaps, ladder.rungs, blocks)
   proof ranges.of_joined([blocks], gaps)
-  places = flat.merged([blocks] + gaps)
-  unnested(0, flat.at_least_one(places))
+  spec unmerged = [blocks] + gaps
+  places = unnested(0, flat.at_least_one(flat.merged([blocks] + gaps)))
+  proof fills_as_its_ladder(self, ladder, places, unmerged, total)
+  places
 }
 
-// The places of the copies that fill this layout's own gaps, and the size of the block they make.
-fn Layout.gaps(self) -> (List<Leaf>, Int) fails Problem {
-  claim if succeeds { 0 < elements(result.0) <= result.1 }
+// Whether copies of this layout at `places` have `total` elements, all at different offsets below
+// that. `fills_every_offset` shows that they then leave no offset out.
+pub spec fn Layout.fills(self, places: Layout, total: Int) -> Bool {
+  places.size * @size == total and every a in 0..places.size {
+    every i in 0..@size {
+      0 <= places.position(a) + @position(i) < total and every b in 0..places.size {
+        every j in 0..@size {
+          if places.position(a) + @position(i) == places.position(b) + @position(j) {
+            a == b and i == j
+          }
+        }
+      }
+    }
+  }
+}
+
+pub proof fn fills_every_offset(tile: Layout, places: Layout, total: Int, offset: Int) {
+  require tile.fills(places, total), 0 <= offset < total
+  claim any a in 0..places.size {
+    any i in 0..tile.size { places.position(a) + tile.position(i) == offset }
+  }
+
+  prove tile.size > 0
+  prove every n in 0..total { 0 <= n / tile.size < places.size }
+
+  offsets =
+    range_list(0, total).map(n => places.position(n / tile.size) + tile.position(n % tile.size))
+  pigeonhole_in_range(offsets, each => each, 0, total)
+}
+
+fn Layout.ladder_of_tile(self) -> Ladder fails Problem {
+  claim if succeeds { result.describes(@start, @leaves) and result.offset == 0 }
 
   if @size == 0 { fail :not_a_tile }
   ladder = ladders.of(@start, @leaves)
   if ladder.offset != 0 { fail :not_a_tile }
+  ladder
+}
 
-  var gaps = List<Leaf>(), period = 1
-  for rung in ladder.rungs {
-    invariant 0 < elements(gaps) <= period
+proof fn fills_as_its_ladder(
+  tile: Layout,
+  ladder: Ladder,
+  places: Layout,
+  leaves: [Leaf],
+  total: Int,
+) {
+  require ladder.describes(tile.start, tile.leaves), ladder.offset == 0
+  require filling.fills(leaves, ladder.rungs, total),
+    places.start == 0,
+    agree(places.leaves, leaves)
+  claim tile.fills(places, total)
 
-    if rung.stride == 0 or rung.stride % period != 0 { fail :not_a_tile }
-    gap = Leaf { size: rung.stride / period, stride: period }
-    proof lemmas.elements_of_joined([gap], gaps)
-    gaps.insert(0, gap)
-    period = rung.stride.checked_mul(rung.size) else fail :too_large
+  prove every i in 0..tile.size { i == ladder.index + ladders.counted(ladder.rungs, i) }
+  prove every a in 0..places.size {
+    every i in 0..tile.size {
+      places.position(a) + tile.position(i) == filling.spot(leaves, ladder.rungs, a, i)
+    }
   }
-
-  (gaps, period)
 }

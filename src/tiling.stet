@@ -75,7 +75,30 @@ fn Layout.cut_every(self, size: Int) -> List<Axis> fails Problem {
 // Divides the elements into tiles of any pattern. The offsets of `tile` are the indexes that the
 // first tile takes. The result's first axis chooses a tile, and its second an element in that tile.
 pub fn Layout.divided(self, tile: Layout) -> Layout fails Problem {
-  @compose(nest([tile.complement(@size), tile]))
+  claim if succeeds { tile.complement(@size) returns _ }
+  claim if succeeds and tile.complement(@size) returns places {
+    tile.fills(places, @size)
+      and result.dimensions() == [places.size, tile.size]
+      and every place in 0..places.size {
+        every index in 0..tile.size {
+          result.position_at([place, index])
+            == @position(places.position(place) + tile.position(index))
+        }
+      }
+  }
+
+  parts = [tile.complement(@size), tile]
+  indexes = nest(parts)
+  prove indexes.dimensions() == [parts[0].size, tile.size]
+  prove every place in 0..parts[0].size {
+    every index in 0..tile.size {
+      indexes.position_at([place, index]) == parts[0].position(place) + tile.position(index)
+    }
+  } by {
+    unfold summed(parts, [place, index]) 3
+  }
+
+  @compose(indexes)
 }
 
 // Makes a copy of this layout for each element of `pattern`, whose offsets are counted in slots of
@@ -102,9 +125,36 @@ pub fn Layout.repeated(self, pattern: Layout) -> Layout fails Problem {
 
 // Like `repeated`, but the slots are those of the complement, so copies fill each other's gaps.
 pub fn Layout.interleaved(self, pattern: Layout) -> Layout fails Problem {
-  (gaps, period) = @gaps()
+  claim if succeeds { result.dimensions() == pattern.dimensions() + @dimensions() }
+  claim if succeeds {
+    any slots: Layout {
+      @fills(slots, slots.size * @size) and result.copies_at(self, slots, pattern)
+    }
+  }
+
+  ladder = @ladder_of_tile()
+  (gaps, period) = filling.gaps(ladder.rungs)
   blocks = Leaf { size: pattern.storage_size.ceil_div(size_of(gaps)), stride: period }
-  @placed_at(unnested(0, [blocks] + gaps).compose(pattern))
+  proof filling.fills_with_copies(gaps, ladder.rungs, blocks)
+  slots = unnested(0, [blocks] + gaps)
+  proof fills_as_its_ladder(self, ladder, slots, slots.leaves, blocks.size * period)
+  copies = @placed_at(slots.compose(pattern))
+  prove @fills(slots, slots.size * @size) and copies.copies_at(self, slots, pattern)
+  copies
+}
+
+// Whether this has a copy of `block` in each of the slots that `pattern` picks.
+pub spec fn Layout.copies_at(self, block: Layout, slots: Layout, pattern: Layout) -> Bool {
+  every slot: [Int] {
+    every inside: [Int] {
+      if pattern.has_point(slot) and block.has_point(inside) {
+        @has_point(slot + inside)
+          and pattern.position_at(slot) < slots.size
+          and @position_at(slot + inside)
+            == slots.position(pattern.position_at(slot)) + block.position_at(inside)
+      }
+    }
+  }
 }
 
 // Like `repeated`, but joins each of the pattern's axes with this one's, as in a block matrix. The
