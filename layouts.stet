@@ -4,6 +4,8 @@
 
 pub module
 
+must terminate
+
 part src/axes
 part src/composing
 part src/coordinates

@@ -11,7 +11,6 @@ pub data Chained { start: Int, leaves: List<Leaf> }
 
 // Returns leaves with the inner sizes, whose offsets are the outer ones at the inner offsets. The
 // inner offsets have to be indexes of the outer leaves, which should be merged.
-// allow(deep-input): each merged leaf at least doubles the size, so there are fewer than 64.
 pub fn chain(outer: [Leaf], start: Count, inner: [Leaf]) -> Chained? {
   claim terminates
   claim if result is some(both) {
@@ -22,28 +21,43 @@ pub fn chain(outer: [Leaf], start: Count, inner: [Leaf]) -> Chained? {
     }
   }
 
-  fastest = outer.last() else {
-    still = inner.map(leaf => Leaf { ..leaf, stride: 0 })
-    proof lemmas.travel_is_linear(still, 0, inner, 0, inner)
-    return Chained { start: 0, leaves: still }
+  var offset = 0, leaves = inner.map(leaf => Leaf { ..leaf, stride: 0 })
+  var rest_start = start, rest = copy inner
+  proof lemmas.travel_is_linear(leaves, 0, inner, 0, inner)
+  for at, fastest in reverse outer {
+    // `offset` and `leaves` cover the digits that are done, and `rest` indexes the other leaves.
+    invariant same_sizes(leaves, inner) and same_sizes(rest, inner)
+    invariant every index: Count {
+      if start + travel(inner, index) >= 0 {
+        rest_start + travel(rest, index) >= 0
+          and offset + travel(leaves, index) + travel(outer[..at], rest_start + travel(rest, index))
+            == travel(outer, start + travel(inner, index))
+      }
+    }
+
+    // Each inner offset is taken apart into its last digit and the number that the others make.
+    radix = fastest.size
+    digit =
+      rest.map(leaf => Leaf { ..leaf, stride: step(rest_start, leaf) % radix - rest_start % radix })
+    others =
+      rest.map(leaf => Leaf { ..leaf, stride: step(rest_start, leaf) / radix - rest_start / radix })
+    range = try flat.bounds(rest_start % radix, digit)
+    if range.low < 0 or range.high >= radix { return none }
+
+    further = List.filled_by(inner.size, n => Leaf {
+      size: inner[n].size,
+      stride: leaves[n].stride + digit[n].stride * fastest.stride,
+    })
+
+    proof lemmas.travel_is_linear(rest, radix, others, 1, digit)
+    proof lemmas.travel_is_linear(further, 1, leaves, fastest.stride, digit)
+    offset += rest_start % radix * fastest.stride
+    leaves = further
+    rest_start /= radix
+    rest = others
   }
 
-  // Each inner offset is taken apart into its last digit and the number that the others make.
-  radix = fastest.size
-  digit = inner.map(leaf => Leaf { ..leaf, stride: step(start, leaf) % radix - start % radix })
-  others = inner.map(leaf => Leaf { ..leaf, stride: step(start, leaf) / radix - start / radix })
-  range = try flat.bounds(start % radix, digit)
-  if range.low < 0 or range.high >= radix { return none }
-
-  slower = try chain(outer[..outer.size - 1], start / radix, others)
-  leaves = List.filled_by(inner.size, at => Leaf {
-    size: inner[at].size,
-    stride: slower.leaves[at].stride + digit[at].stride * fastest.stride,
-  })
-
-  proof lemmas.travel_is_linear(inner, radix, others, 1, digit)
-  proof lemmas.travel_is_linear(leaves, 1, slower.leaves, fastest.stride, digit)
-  Chained { start: slower.start + start % radix * fastest.stride, leaves }
+  Chained { start: offset, leaves }
 }
 
 // Splits an inner leaf into pieces, none of which carries when it's walked alone from `start`.
@@ -59,7 +73,7 @@ pub fn cut(outer: [Leaf], start: Count, leaf: Leaf) -> List<Leaf>? {
     decreases rest.size
 
     size = straight_run(outer, start, rest)
-    if size == rest.size { return [rest] + pieces }
+    if size >= rest.size { return [rest] + pieces }
     if size < 2 or rest.size % size != 0 { return none }
 
     fast = Leaf { size, stride: rest.stride }

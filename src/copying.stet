@@ -12,12 +12,12 @@ pub data Run { offset: Int, index: Int, size: Int }
 pub type Runs {
   source: ProofOnly<Layout>,
   wheels: List<Wheel>,
-  row_size: Count,
+  row_size: Int,
   // Where the next row begins.
   offset: Int,
   index: Int,
   end: Int,
-}
+} where row_size >= 1
   claim 0 <= @index <= @end and @end == @source.size
   claim if @index < @end {
     has_rows(@source, @wheels, @row_size)
@@ -58,6 +58,8 @@ pub fn Layout.runs(self) -> Runs {
 
 pub Runs is Iterator {
   fn next(edit self) -> Run? {
+    // This shows a caller's check that a loop over the runs ends.
+    claim @end == old @end and (result is none or old @index < @index and old @index < @end)
     claim @layout() == (old self).layout()
     claim (result is none) == ((old self).done() == @layout().size)
     claim if result is some(run) {
@@ -91,6 +93,7 @@ pub Runs is Iterator {
 
 fn Runs.advance(edit self) {
   proved require @index < @end
+  claim @index > old @index and @end == old @end
   claim @index == old @index + @row_size and @row_size == old @row_size and @source == old @source
 
   proof is_at_a_row(self)
