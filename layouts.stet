@@ -169,6 +169,8 @@ fn packed(sizes: [Int]) -> List<Leaf> fails Problem {
 }
 
 fn checked_sizes(sizes: [Int]) -> List<Count> fails Problem {
+  claim if succeeds { result.size == sizes.size }
+
   sizes.map(size => Count.of(size) else fail Problem.negative_size(size))
 }
 

@@ -34,9 +34,13 @@ pub fn Layout.at(self, coordinates: [Int]) -> Int fails Problem {
     invariant first == leaf_total(@outlines[..at])
     invariant is_inside(coordinates[..at], @dimensions()[..at])
     invariant offset == @start + displacement(@parts()[..at], coordinates[..at])
+    invariant lowest(@leaves[..first]) <= offset - @start <= highest(@leaves[..first])
 
     leaves = @leaves[first..first + @outlines[at].leaf_count]
     prove leaves == @parts()[at].leaves
+    proof ranges.slice_is_within(@leaves, first, first + leaves.size)
+    proof ranges.slice_is_within(@leaves, 0, first + leaves.size)
+    proof if coordinate >= 0 { ranges.travel_is_in_range(leaves, coordinate) }
     first += leaves.size
 
     // Most axes are one leaf, which needs no division.

@@ -201,3 +201,14 @@ proof fn parts_add_up(parts: [Layout], axes: [Axis], point: [Int]) {
     parts_add_up(parts[..last], axes[..last], point[..last])
   }
 }
+
+proof fn part_fits(layout: Layout, axis: Int) {
+  require 0 <= axis < layout.outlines.size
+  claim fits(layout.start, layout.parts()[axis].leaves)
+
+  ranges.slice_is_within(
+    layout.leaves,
+    leaf_total(layout.outlines[..axis]),
+    leaf_total(layout.outlines[..axis + 1]),
+  )
+}

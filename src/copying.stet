@@ -139,6 +139,7 @@ proof fn is_at_a_row(runs: Runs) {
   require runs.index < runs.end
   claim runs.row_size > 0 and runs.index + runs.row_size <= runs.end
   claim runs.end == elements(odometer.leaves_on(runs.wheels)) * runs.row_size
+  claim fits(runs.source.start, odometer.leaves_on(runs.wheels))
   claim every index in runs.index..runs.index + runs.row_size {
     runs.source.position(index) == runs.offset + index - runs.index
   } by {
@@ -148,4 +149,7 @@ proof fn is_at_a_row(runs: Runs) {
   }
 
   odometer.shows_an_element(runs.wheels)
+  row = Leaf { size: runs.row_size, stride: 1 }
+  ranges.agreeing_have_one_range(odometer.leaves_on(runs.wheels) + [row], runs.source.leaves)
+  ranges.of_joined(odometer.leaves_on(runs.wheels), [row])
 }

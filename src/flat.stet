@@ -2,7 +2,7 @@
 // leaves, of which the last counts fastest.
 
 import ./lemmas
-import ./ranges { capacity, highest, is_within, lowest }
+import ./ranges { capacity, highest, is_within, lowest, span }
 
 pub type Count = Int where it >= 0
 
@@ -63,10 +63,16 @@ pub fn count(leaves: [Leaf]) -> Count? {
 
 // Works out `travel`, for leaves that have elements.
 pub fn distance(leaves: [Leaf], index: Count) -> Int {
+  proved require elements(leaves) > 0 and span(leaves) < Int.max_value()
   claim result == travel(leaves, index)
 
   var rest = index, total = 0
-  for leaf in reverse leaves {
+  for at, leaf in reverse leaves {
+    invariant lowest(leaves[at..]) <= total <= highest(leaves[at..])
+
+    proof ranges.of_one(leaves, at)
+    proof ranges.slice_is_within(leaves, at, leaves.size)
+    proof ranges.steps_are_in_reach(leaf, rest % leaf.size)
     total += rest % leaf.size * leaf.stride
     rest /= leaf.size
   }
@@ -143,6 +149,8 @@ pub fn merged(leaves: [Leaf]) -> List<Leaf> {
     invariant agree(out, leaves[..at])
 
     proof lemmas.joined_agree(leaves[..at], [leaf], out, [leaf])
+    proof ranges.slice_is_within(leaves, 0, at + 1)
+    proof lemmas.elements_of_slices(leaves, at + 1)
     push_merged(edit out, leaf)
   }
 
@@ -151,6 +159,7 @@ pub fn merged(leaves: [Leaf]) -> List<Leaf> {
 }
 
 fn push_merged(edit leaves: List<Leaf>, leaf: Leaf) {
+  proved require 0 < elements(leaves) * leaf.size <= Int.max_value()
   claim agree(leaves, old leaves + [leaf])
 
   if leaf.size == 1 { return }

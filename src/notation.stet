@@ -39,6 +39,8 @@ pub fn parse(text: Str) -> Layout fails Problem {
 fn Numbers.written(self) -> Text {
   var out = "", next = 0
   for at, mark in @marks {
+    invariant next == nesting.leaves_in(@marks[..at])
+
     if at > 0 and @marks[at - 1] != :open and mark != :close { out.push(',') }
     match mark {
       :open => out.push('(')

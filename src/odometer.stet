@@ -1,7 +1,7 @@
 // Visiting the elements of some leaves in order, without a division for each one.
 import ./flat { Leaf, elements, travel }
 import ./lemmas
-import ./ranges { highest, lowest }
+import ./ranges { fits }
 
 pub data Wheel { leaf: Leaf, turns: Int = 0 }
 
@@ -32,7 +32,7 @@ pub fn wheels_for(leaves: [Leaf]) -> List<Wheel> {
 
 // Goes on to the next element, or from the last to the first, and keeps `offset` in step.
 pub inline fn turn(edit wheels: List<Wheel>, edit offset: Int) {
-  proved require is_set(wheels)
+  proved require is_set(wheels) and fits(offset - moved(wheels), leaves_on(wheels))
   claim leaves_on(wheels) == leaves_on(old wheels) and is_set(wheels)
   claim offset - moved(wheels) == old offset - moved(old wheels)
   claim reading(wheels) == reading(old wheels) + 1
@@ -45,7 +45,14 @@ pub inline fn turn(edit wheels: List<Wheel>, edit offset: Int) {
     invariant wheels.size == before.size and wheels[..at] == before[..at]
     invariant turned(before) == turned(before[..at]) + wheels[at..]
     invariant offset == start + moved(wheels)
+    invariant is_set(wheels) and leaves_on(wheels) == leaves_on(before)
 
+    proof may_turn_to(wheels, at, 0)
+    proof if wheels[at].turns + 1 < wheels[at].leaf.size {
+      may_turn_to(wheels, at, wheels[at].turns + 1)
+    }
+
+    proof may_turn_to(wheels, at, wheels[at].turns)
     edit wheel = wheels[at]
     if wheel.turns + 1 < wheel.leaf.size {
       wheel.turns += 1
@@ -98,6 +105,21 @@ pub proof fn shows_an_element(wheels: [Wheel]) {
     lemmas.takes_apart(reading(rest), last.leaf.size, last.turns)
     prove leaves_on(wheels)[..rest.size] == leaves_on(rest)
   }
+}
+
+// Whatever one wheel is turned to, the offset stays in the leaves' range.
+proof fn may_turn_to(wheels: [Wheel], at: Int, turns: Int) {
+  require is_set(wheels), 0 <= at < wheels.size, 0 <= turns < wheels[at].leaf.size
+
+  spec low = ranges.lowest(leaves_on(wheels))
+  spec high = ranges.highest(leaves_on(wheels))
+
+  claim low <= moved(wheels) + (turns - wheels[at].turns) * wheels[at].leaf.stride <= high
+
+  after = wheels.with_item_at(at, Wheel { ..wheels[at], turns })
+  prove leaves_on(after) == leaves_on(wheels)
+  shows_an_element(after)
+  ranges.travel_is_in_range(leaves_on(after), reading(after))
 }
 
 proof fn begins_at_zero(wheels: [Wheel]) {

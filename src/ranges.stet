@@ -21,6 +21,9 @@ pub spec fn highest(leaves: [Leaf]) -> Int {
   leaves.sum(leaf => max(reach(leaf), 0))
 }
 
+// How far apart the lowest and the highest offset are.
+pub spec fn span(leaves: [Leaf]) -> Int { highest(leaves) - lowest(leaves) }
+
 // The product of the sizes other than 0.
 pub spec fn capacity(leaves: [Leaf]) -> Int {
   claim result >= 1
@@ -123,4 +126,20 @@ pub proof fn slice_is_within(leaves: [Leaf], from: Int, to: Int) {
   of_joined(leaves[..to], leaves[to..])
   prove leaves[..from] + leaves[from..to] == leaves[..to]
   prove leaves[..to] + leaves[to..] == leaves
+}
+
+// One leaf reaches no further than they all do.
+pub proof fn of_one(leaves: [Leaf], at: Int) {
+  require 0 <= at < leaves.size
+  claim lowest(leaves) <= reach(leaves[at]) <= highest(leaves)
+  claim elements(leaves) == 0 or leaves[at].size > 0
+
+  slice_is_within(leaves, at, at + 1)
+  lemmas.elements_of_slices(leaves, at)
+  lemmas.elements_of_slices(leaves[at..], 1)
+}
+
+pub proof fn steps_are_in_reach(leaf: Leaf, steps: Int) {
+  require 0 <= steps < leaf.size
+  claim min(reach(leaf), 0) <= steps * leaf.stride <= max(reach(leaf), 0)
 }

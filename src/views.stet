@@ -85,6 +85,7 @@ pub fn Layout.flipped(self, axis: Int) -> Layout fails Problem {
   check_axis(axis, @rank())
 
   var axes = @axes()
+  proof part_fits(self, axis)
   start = axes[axis].flip(@start)
   view = rearranged(start, axes)
   proof lemmas.same_sizes_same_elements(axes[axis].leaves, @parts()[axis].leaves)
@@ -103,6 +104,7 @@ pub fn Layout.flipped(self, axis: Int) -> Layout fails Problem {
 
 // Turns each leaf around, and returns the offset at which the axis used to end.
 fn Axis.flip(edit self, start: Int) -> Int {
+  proved require fits(start, @leaves)
   claim mirrors(@leaves, old @leaves)
   claim result == start + lowest(old @leaves) + highest(old @leaves)
 
@@ -113,6 +115,9 @@ fn Axis.flip(edit self, start: Int) -> Int {
     invariant mirrors(@leaves[..at], before[..at])
     invariant end == start + lowest(before[..at]) + highest(before[..at])
 
+    proof ranges.of_one(before, at)
+    proof ranges.slice_is_within(before, 0, at + 1)
+    prove @leaves[at] == before[at]
     edit leaf = @leaves[at]
     if leaf.size > 1 {
       end += (leaf.size - 1) * leaf.stride
