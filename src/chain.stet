@@ -6,34 +6,46 @@
 // `chain` works out the strides, or refuses if a carry is left.
 import ./flat { Count, Leaf, agree, elements, same_sizes, travel }
 import ./lemmas
+import ./ranges { fits, highest, lowest, span }
 
 pub data Chained { start: Int, leaves: List<Leaf> }
 
 // Returns leaves with the inner sizes, whose offsets are the outer ones at the inner offsets. The
 // inner offsets have to be indexes of the outer leaves, which should be merged.
 pub fn chain(outer: [Leaf], start: Count, inner: [Leaf]) -> Chained? {
+  proved require elements(outer) > 0 and span(outer) < Int.max_value()
+  proved require elements(inner) > 0 and fits(start, inner)
   claim terminates
   claim if result is some(both) {
     same_sizes(both.leaves, inner) and every index: Count {
-      if start + travel(inner, index) >= 0 {
-        both.start + travel(both.leaves, index) == travel(outer, start + travel(inner, index))
-      }
+      both.start + travel(both.leaves, index) == travel(outer, start + travel(inner, index))
     }
+  }
+
+  claim if result is some(both) {
+    lowest(outer) <= both.start + lowest(both.leaves)
+      and both.start + highest(both.leaves) <= highest(outer)
   }
 
   var offset = 0, leaves = inner.map(leaf => Leaf { ..leaf, stride: 0 })
   var rest_start = start, rest = copy inner
   proof lemmas.travel_is_linear(leaves, 0, inner, 0, inner)
+  proof every_leaf_can_step(start, inner)
   for at, fastest in reverse outer {
     // `offset` and `leaves` cover the digits that are done, and `rest` indexes the other leaves.
     invariant same_sizes(leaves, inner) and same_sizes(rest, inner)
     invariant every index: Count {
-      if start + travel(inner, index) >= 0 {
-        rest_start + travel(rest, index) >= 0
-          and offset + travel(leaves, index) + travel(outer[..at], rest_start + travel(rest, index))
-            == travel(outer, start + travel(inner, index))
-      }
+      rest_start + travel(rest, index) >= 0
+        and offset + travel(leaves, index) + travel(outer[..at], rest_start + travel(rest, index))
+          == travel(outer, start + travel(inner, index))
     }
+
+    invariant every leaf in rest { can_step(rest_start, leaf) }
+    invariant lowest(outer[at..]) <= offset <= highest(outer[at..])
+    invariant every leaf in leaves { -span(outer[at..]) <= leaf.stride <= span(outer[at..]) }
+
+    proof ranges.of_one(outer, at)
+    proof ranges.slice_is_within(outer, at, outer.size)
 
     // Each inner offset is taken apart into its last digit and the number that the others make.
     radix = fastest.size
@@ -44,6 +56,11 @@ pub fn chain(outer: [Leaf], start: Count, inner: [Leaf]) -> Chained? {
     range = try flat.bounds(rest_start % radix, digit)
     if range.low < 0 or range.high >= radix { return none }
 
+    prove every leaf in digit {
+      -span([fastest]) <= leaf.stride * fastest.stride <= span([fastest])
+    }
+
+    prove span(outer[at..]) == span([fastest]) + span(outer[at + 1..])
     further = List.filled_by(inner.size, n => Leaf {
       size: inner[n].size,
       stride: leaves[n].stride + digit[n].stride * fastest.stride,
@@ -51,18 +68,21 @@ pub fn chain(outer: [Leaf], start: Count, inner: [Leaf]) -> Chained? {
 
     proof lemmas.travel_is_linear(rest, radix, others, 1, digit)
     proof lemmas.travel_is_linear(further, 1, leaves, fastest.stride, digit)
+    proof ranges.steps_are_in_reach(fastest, rest_start % radix)
     offset += rest_start % radix * fastest.stride
     leaves = further
     rest_start /= radix
     rest = others
   }
 
+  proof stays_in_range(offset, leaves, outer, start, inner)
   Chained { start: offset, leaves }
 }
 
 // Splits an inner leaf into pieces, none of which carries when it's walked alone from `start`.
 // Returns none if a carry comes at a point that doesn't divide the leaf evenly.
 pub fn cut(outer: [Leaf], start: Count, leaf: Leaf) -> List<Leaf>? {
+  proved require elements(outer) > 0 and leaf.size > 0 and fits(start, [leaf])
   claim terminates
   claim if result is some(pieces) { agree(pieces, [leaf]) }
 
@@ -70,12 +90,16 @@ pub fn cut(outer: [Leaf], start: Count, leaf: Leaf) -> List<Leaf>? {
   loop {
     // The pieces that were cut off, and what remains, still make the whole leaf.
     invariant agree([rest] + pieces, [leaf])
+    invariant rest.size > 0 and fits(start, [rest])
     decreases rest.size
 
+    proof every_leaf_can_step(start, [rest])
     size = straight_run(outer, start, rest)
     if size >= rest.size { return [rest] + pieces }
     if size < 2 or rest.size % size != 0 { return none }
 
+    proof ranges.steps_are_in_reach(rest, size)
+    proof ranges.steps_are_in_reach(rest, rest.size - size)
     fast = Leaf { size, stride: rest.stride }
     slow = Leaf { size: rest.size / size, stride: rest.stride * size }
     proof lemmas.pair_agrees(slow, fast, rest)
@@ -87,8 +111,11 @@ pub fn cut(outer: [Leaf], start: Count, leaf: Leaf) -> List<Leaf>? {
 
 // How many of a leaf's elements come before the first carry.
 fn straight_run(outer: [Leaf], start: Count, leaf: Leaf) -> Int {
+  proved require elements(outer) > 0 and can_step(start, leaf)
+
   var run: Int = leaf.size, here = start, next = step(start, leaf)
-  for each in reverse outer {
+  for at, each in reverse outer {
+    proof ranges.of_one(outer, at)
     digit = here % each.size
     change = next % each.size - digit
     if change != 0 {
@@ -105,5 +132,39 @@ fn straight_run(outer: [Leaf], start: Count, leaf: Leaf) -> Int {
 
 // Where one step along a leaf leads. A leaf of size 1 takes no step, and may have any stride.
 fn step(start: Count, leaf: Leaf) -> Count {
+  proved require can_step(start, leaf)
+
   if leaf.size == 1 { start } else { start + leaf.stride }
+}
+
+spec fn can_step(start: Int, leaf: Leaf) -> Bool {
+  leaf.size == 1 or 0 <= start + leaf.stride <= Int.max_value()
+}
+
+proof fn every_leaf_can_step(start: Int, leaves: [Leaf]) {
+  require elements(leaves) > 0, fits(start, leaves)
+  claim every at in 0..leaves.size { can_step(start, leaves[at]) } by {
+    ranges.of_one(leaves, at)
+    if leaves[at].size > 1 { ranges.steps_are_in_reach(leaves[at], 1) }
+  }
+
+  claim every index: Count { start + travel(leaves, index) >= 0 } by {
+    ranges.travel_is_in_range(leaves, index)
+  }
+}
+
+// Leaves whose offsets are all among the outer ones have no wider a range.
+proof fn stays_in_range(offset: Int, leaves: [Leaf], outer: [Leaf], start: Int, inner: [Leaf]) {
+  require elements(inner) > 0, fits(start, inner), same_sizes(leaves, inner)
+  require every index: Count {
+    offset + travel(leaves, index) == travel(outer, start + travel(inner, index))
+  }
+
+  claim lowest(outer) <= offset + lowest(leaves) and offset + highest(leaves) <= highest(outer)
+
+  lemmas.same_sizes_same_elements(leaves, inner)
+  every_leaf_can_step(start, inner)
+  ranges.ends_are_reached(leaves)
+  ranges.travel_is_in_range(outer, start + travel(inner, ranges.farthest(leaves, true)))
+  ranges.travel_is_in_range(outer, start + travel(inner, ranges.farthest(leaves, false)))
 }

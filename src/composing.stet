@@ -36,12 +36,16 @@ pub fn Layout.compose(self, inner: Layout) -> Layout fails Problem {
       elements(pieces[..counts[..end].sum()]) == elements(inner.leaves[..end])
     }
 
+    proof ranges.of_one(inner.leaves, at)
+    proof ranges.slice_is_within(inner.leaves, at, at + 1)
+    prove inner.leaves[at..at + 1] == [leaf]
     split = chain.cut(outer, inner.start, leaf) else fail :not_strided
     proof lemmas.joined_agree(inner.leaves[..at], [leaf], pieces, split)
     pieces.extend(split)
     counts.push(split.size)
   }
 
+  proof ranges.agreeing_have_one_range(pieces, inner.leaves)
   both = chain.chain(outer, inner.start, pieces) else fail :not_strided
   proof lemmas.same_sizes_same_elements(both.leaves, pieces)
   composed = derived(@start + both.start, both.leaves, nesting.refined(inner.outlines, counts))
