@@ -23,7 +23,7 @@ import scan
 import ./src/chain
 import ./src/filling
 import ./src/flat { agree, elements, has_sizes, travel }
-import ./src/ladder as ladders { Ladder }
+import ./src/ladder as ladders { Ladder, climbed, counted, height, least_count, most_count }
 import ./src/lemmas
 import ./src/nesting { Mark, Outline, leaf_total }
 import ./src/odometer { Wheel }

@@ -19,7 +19,10 @@ pub fn Layout.inverse(self) -> Layout fails Problem {
   var leaves = List<Leaf>(), covered = 1
   for at, rung in ladder.rungs {
     invariant covered == elements(leaves) and ladders.leads_back(leaves, ladder.rungs[..at])
+    invariant lowest(leaves) == least_count(ladder.rungs[..at])
+    invariant highest(leaves) == most_count(ladder.rungs[..at])
 
+    proof ladders.first_combinations(ladder.rungs, at + 1)
     if rung.stride != covered { fail :not_one_to_one }
     proof ladders.leads_back_further(leaves, ladder.rungs[..at], rung)
     prove ladder.rungs[..at] + [rung] == ladder.rungs[..at + 1]
@@ -33,21 +36,57 @@ pub fn Layout.inverse(self) -> Layout fails Problem {
 // The index of the element at an offset, or none if no element is there. It's refused unless each
 // stride steps past all that the smaller ones reach, as it does in any slice of a packed array.
 pub fn Layout.index_of(self, offset: Int) -> Int? fails Problem {
+  claim if succeeds {
+    every index in 0..@size {
+      if @position(index) == offset { result == index }
+    }
+  }
+
   if @size == 0 { return none }
 
   ladder = ladders.of(@start, @leaves)
   var reach = 0
-  for rung in ladder.rungs {
+  spec rungs = ladder.rungs
+  for at, rung in ladder.rungs {
+    invariant reach == height(rungs[..at])
+    invariant every lower in 0..at { height(rungs[..lower]) < rungs[lower].stride }
+
     if rung.stride <= reach { fail :tangled }
     reach += (rung.size - 1) * rung.stride
   }
 
+  prove every each in 0..@size { @position(each) >= ladder.offset } by {
+    ladders.stays_below_the_top(rungs, each)
+  }
+
   if offset < ladder.offset { return none }
   var rest = offset - ladder.offset, index = ladder.index
-  for rung in reverse ladder.rungs {
+  for at, rung in reverse ladder.rungs {
+    invariant rest >= 0
+      and least_count(rungs[at..]) <= index - ladder.index <= most_count(rungs[at..])
+    invariant every each in 0..@size {
+      if @position(each) == offset {
+        rest == climbed(rungs[..at], each) and index == ladder.index + counted(rungs[at..], each)
+      }
+    }
+
+    prove rung.stride > 0
+    prove every each in 0..@size {
+      if @position(each) == offset {
+        rest / rung.stride == rung.steps(each) and rest % rung.stride == climbed(rungs[..at], each)
+      }
+    } by {
+      ladders.steps_are_found(rungs, at, each)
+    }
+
     steps = rest / rung.stride
     if steps >= rung.size { return none }
     rest %= rung.stride
+    prove min((rung.size - 1) * rung.weight, 0)
+      <= steps * rung.weight
+      <= max((rung.size - 1) * rung.weight, 0)
+    prove least_count(rungs) <= least_count(rungs[at..])
+      and most_count(rungs[at..]) <= most_count(rungs)
     index += steps * rung.weight
   }
 
@@ -125,7 +164,7 @@ proof fn fills_as_its_ladder(
     agree(places.leaves, leaves)
   claim tile.fills(places, total)
 
-  prove every i in 0..tile.size { i == ladder.index + ladders.counted(ladder.rungs, i) }
+  prove every i in 0..tile.size { i == ladder.index + counted(ladder.rungs, i) }
   prove every a in 0..places.size {
     every i in 0..tile.size {
       places.position(a) + tile.position(i) == filling.spot(leaves, ladder.rungs, a, i)

@@ -1,7 +1,7 @@
 // A layout's leaves in the order of their strides, which is how they look from its storage.
 import ./flat { Count, Leaf, elements, travel }
 import ./lemmas
-import ./ranges { capacity, fits, highest, lowest }
+import ./ranges { fits, lowest, span }
 
 // A leaf, walked toward higher offsets. One step adds `stride` to the offset, and `weight` to the
 // index.
@@ -44,14 +44,36 @@ pub spec fn Ladder.describes(self, start: Int, leaves: [Leaf]) -> Bool {
   }
 }
 
+// How much higher the top of these rungs is than their foot.
+pub spec fn height(rungs: [Rung]) -> Int { rungs.sum(rung => (rung.size - 1) * rung.stride) }
+
+// The most that they can take from the index, as a negative number, and add to it.
+pub spec fn least_count(rungs: [Rung]) -> Int {
+  rungs.sum(rung => min((rung.size - 1) * rung.weight, 0))
+}
+
+pub spec fn most_count(rungs: [Rung]) -> Int {
+  rungs.sum(rung => max((rung.size - 1) * rung.weight, 0))
+}
+
+// Whether the ladder covers the same range of offsets and of indexes as the leaves.
+pub spec fn Ladder.spans(self, start: Int, leaves: [Leaf]) -> Bool {
+  @offset == start + lowest(leaves)
+    and height(@rungs) == span(leaves)
+    and @index + least_count(@rungs) == 0
+    and @index + most_count(@rungs) == elements(leaves) - 1
+}
+
 pub fn of(start: Int, leaves: [Leaf]) -> Ladder {
-  proved require elements(leaves) > 0
-  claim result.describes(start, leaves)
+  proved require elements(leaves) > 0 and fits(start, leaves)
+  claim result.describes(start, leaves) and result.spans(start, leaves)
 
   var ladder = Ladder { rungs: [], offset: start, index: 0 }, weight = 1
   for at, leaf in reverse leaves {
     invariant weight == elements(leaves[at..]) and ladder.describes(start, leaves[at..])
+    invariant ladder.spans(start, leaves[at..])
 
+    proof ranges.slice_is_within(leaves, at, leaves.size)
     spec before = ladder
     proof lemmas.elements_of_slices(leaves, at)
     proof lemmas.elements_of_joined([leaf], leaves[at + 1..])
@@ -69,7 +91,8 @@ pub fn of(start: Int, leaves: [Leaf]) -> Ladder {
 
 // Adds a leaf whose steps each add `weight` to the index.
 fn Ladder.add(edit self, leaf: Leaf, weight: Int) {
-  proved require leaf.size > 1 and weight > 0
+  proved require leaf.size > 1 and 0 <= @index < weight and leaf.size * weight <= Int.max_value()
+  proved require @offset + min(ranges.reach(leaf), 0) >= 0
   claim is_extended(self, old self, leaf, weight)
 
   if leaf.stride < 0 {
@@ -165,4 +188,28 @@ pub proof fn leads_back_further(leaves: [Leaf], rungs: [Rung], rung: Rung) {
   } by {
     lemmas.travel_of_pair([leaf], leaves, rung.steps(index), climbed(rungs, index))
   }
+}
+
+pub proof fn first_combinations(rungs: [Rung], end: Int) {
+  require 0 <= end <= rungs.size
+  claim combinations(rungs[..end]) <= combinations(rungs)
+
+  if end < rungs.size { first_combinations(rungs[..rungs.size - 1], end) }
+}
+
+// Above rungs that can't reach it, a rung's steps are the whole number of its strides in an offset.
+pub proof fn steps_are_found(rungs: [Rung], at: Int, index: Int) {
+  require 0 <= at < rungs.size, height(rungs[..at]) < rungs[at].stride, index >= 0
+  claim climbed(rungs[..at + 1], index) / rungs[at].stride == rungs[at].steps(index)
+  claim climbed(rungs[..at + 1], index) % rungs[at].stride == climbed(rungs[..at], index)
+
+  stays_below_the_top(rungs[..at], index)
+  lemmas.takes_apart(rungs[at].steps(index), rungs[at].stride, climbed(rungs[..at], index))
+}
+
+pub proof fn stays_below_the_top(rungs: [Rung], index: Int) {
+  require index >= 0
+  claim 0 <= climbed(rungs, index) <= height(rungs)
+
+  if rungs.size > 0 { stays_below_the_top(rungs[..rungs.size - 1], index) }
 }
