@@ -4,6 +4,8 @@
 
 pub module
 
+// A call that can't be answered fails with a `Problem`. `stet add` checks these two lines.
+must not panic
 must terminate
 
 part src/axes
@@ -139,7 +141,7 @@ fn checked(start: Int, leaves: [Leaf], outlines: [Outline]) -> Layout fails Prob
 
 // For a layout whose offsets are among those of one that exists already.
 fn derived(start: Int, leaves: [Leaf], outlines: [Outline]) -> Layout {
-  proved require leaf_total(outlines) == leaves.size
+  proved require leaf_total(outlines) == leaves.size and fits(start, leaves)
   claim result.start == start and result.leaves == leaves and result.outlines == outlines
 
   checked(start, leaves, outlines) catch _ { panic("a view fits wherever its source does") }

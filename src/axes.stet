@@ -108,6 +108,9 @@ pub fn Layout.flattened(self) -> Layout {
 
 fn Layout.axes(self) -> List<Axis> {
   claim result == @parts()
+  claim every axis in 0..result.size { fits(@start, result[axis].leaves) } by {
+    part_fits(self, axis)
+  }
 
   var axes = List<Axis>(), first = 0
   for at, outline in @outlines {
@@ -122,7 +125,11 @@ fn Layout.axes(self) -> List<Axis> {
 
 fn Layout.as_axis(self) -> Axis { Axis { leaves: @leaves, outline: nesting.group(@outlines) } }
 
-fn Axis.layout(self, start: Int) -> Layout { derived(start, @leaves, @outline.members()) }
+fn Axis.layout(self, start: Int) -> Layout {
+  proved require fits(start, @leaves)
+
+  derived(start, @leaves, @outline.members())
+}
 
 fn assembled(start: Int, axes: [Axis]) -> Layout fails Problem {
   claim succeeds == fits(start, leaves_of(axes))
@@ -136,12 +143,14 @@ fn assembled(start: Int, axes: [Axis]) -> Layout fails Problem {
 
 // For axes whose offsets are among those of a layout that exists already.
 fn rearranged(start: Int, axes: [Axis]) -> Layout {
+  proved require fits(start, leaves_of(axes))
   claim result.start == start and result.parts() == axes
 
   assembled(start, axes) catch _ { panic("a view fits wherever its source does") }
 }
 
 fn size_of(leaves: [Leaf]) -> Int {
+  proved require capacity(leaves) <= Int.max_value()
   claim result == elements(leaves)
 
   flat.count(leaves) else panic("a part of a layout has no more elements than an Int holds")

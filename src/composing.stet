@@ -23,6 +23,13 @@ pub fn Layout.compose(self, inner: Layout) -> Layout fails Problem {
     }
   }
 
+  // It fits wherever this layout does.
+  claim if succeeds {
+    capacity(result.leaves) == capacity(inner.leaves)
+      and result.start + lowest(result.leaves) >= @start + lowest(@leaves)
+      and result.start + highest(result.leaves) <= @start + highest(@leaves)
+  }
+
   if inner.size == 0 { return inner.emptied(@start) }
   if inner.storage_size > @size { fail :out_of_range(inner.storage_size - 1, @size) }
 
@@ -64,10 +71,14 @@ pub fn Layout.compose(self, inner: Layout) -> Layout fails Problem {
 
 // This layout's shape, for when it has no elements and so no stride matters.
 fn Layout.emptied(self, start: Int) -> Layout {
+  proved require 0 <= start < Int.max_value()
+  claim capacity(result.leaves) == capacity(@leaves) and ranges.span(result.leaves) == 0
   claim result.size == @size and result.dimensions() == @dimensions()
   claim result.start == start and flat.same_sizes(result.leaves, @leaves)
 
   leaves = @leaves.map(leaf => Leaf { ..leaf, stride: 0 })
+  proof ranges.same_sizes_same_capacity(leaves, @leaves)
+  prove lowest(leaves) == 0 and highest(leaves) == 0
   emptied = derived(start, leaves, @outlines)
   proof lemmas.same_sizes_same_elements(leaves, @leaves)
   proof same_sizes_same_shape(emptied, self)

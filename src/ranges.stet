@@ -3,7 +3,7 @@
 //
 // A leaf of size 0 is taken as one of size 1 throughout, so that any part of an empty layout can
 // still be worked with.
-import ./flat { Count, Leaf, agree, elements, travel }
+import ./flat { Count, Leaf, agree, elements, same_sizes, travel }
 import ./lemmas
 
 // How far a leaf's last element is from its first.
@@ -142,4 +142,18 @@ pub proof fn of_one(leaves: [Leaf], at: Int) {
 pub proof fn steps_are_in_reach(leaf: Leaf, steps: Int) {
   require 0 <= steps < leaf.size
   claim min(reach(leaf), 0) <= steps * leaf.stride <= max(reach(leaf), 0)
+}
+
+pub proof fn same_sizes_same_capacity(a: [Leaf], b: [Leaf]) {
+  require same_sizes(a, b)
+  claim capacity(a) == capacity(b)
+
+  if a.size > 0 { same_sizes_same_capacity(a[..a.size - 1], b[..b.size - 1]) }
+}
+
+// Whether `whole` takes as much room as `a` and `b` do together.
+pub spec fn is_made_of(whole: [Leaf], a: [Leaf], b: [Leaf]) -> Bool {
+  capacity(whole) == capacity(a) * capacity(b)
+    and lowest(whole) == lowest(a) + lowest(b)
+    and highest(whole) == highest(a) + highest(b)
 }

@@ -22,6 +22,32 @@ proof fn without_axis(axes: [Axis], point: [Int], at: Int) {
   }
 }
 
+proof fn room_without_axis(axes: [Axis], at: Int) {
+  require 0 <= at < axes.size
+  claim ranges.is_made_of(leaves_of(axes), leaves_of(axes.without(at)), axes[at].leaves)
+
+  slow = leaves_of(axes[..at])
+  fast = leaves_of(axes[at + 1..])
+  prove axes == axes[..at] + [axes[at]] + axes[at + 1..]
+  prove leaves_of(axes) == slow + axes[at].leaves + fast
+  prove leaves_of(axes.without(at)) == slow + fast
+  ranges.of_joined(slow, axes[at].leaves)
+  ranges.of_joined(slow + axes[at].leaves, fast)
+  ranges.of_joined(slow, fast)
+}
+
+// A layout still fits when one of its axes is replaced by one that needs no more room.
+proof fn replacement_fits(whole: Layout, axes: [Axis], at: Int, start: Int) {
+  require 0 <= at < axes.size, axes.size == whole.outlines.size
+  require axes == whole.parts().with_item_at(at, axes[at])
+  require is_within(start - whole.start, axes[at].leaves, whole.parts()[at].leaves)
+  claim fits(start, leaves_of(axes))
+
+  room_without_axis(axes, at)
+  room_without_axis(whole.parts(), at)
+  prove axes.without(at) == whole.parts().without(at)
+}
+
 // If one axis is replaced by a view of itself, the whole layout is a view of what it was.
 proof fn replaced_axis(view: Layout, whole: Layout, at: Int, point: [Int], coordinate: Int) {
   require view.has_point(point), 0 <= at < point.size, whole.outlines.size == point.size
@@ -45,6 +71,15 @@ spec fn is_mirror(mirror: Leaf, leaf: Leaf) -> Bool {
 
 spec fn mirrors(mirror: [Leaf], leaves: [Leaf]) -> Bool {
   mirror.size == leaves.size and every at in 0..leaves.size { is_mirror(mirror[at], leaves[at]) }
+}
+
+proof fn mirror_is_within(mirror: [Leaf], leaves: [Leaf]) {
+  require mirrors(mirror, leaves)
+  claim is_within(lowest(leaves) + highest(leaves), mirror, leaves)
+
+  if leaves.size > 0 {
+    mirror_is_within(mirror[..leaves.size - 1], leaves[..leaves.size - 1])
+  }
 }
 
 // Mirroring every leaf counts the elements from the end.
@@ -93,6 +128,29 @@ proof fn order_is_ignored(axes: [Axis], point: [Int], order: [Int]) {
       prove picked(point, order).without(at) == picked(point[..last], order.without(at))
     } else {
       order_is_ignored(axes[..last], point[..last], order)
+    }
+  } else {
+    prove order.size == 0 or order[0] < 0
+  }
+}
+
+// Axes need no more room in one order than in another.
+proof fn reordered_are_within(axes: [Axis], order: [Int]) {
+  require are_different_axes(order, axes.size)
+  claim is_within(0, leaves_of(picked(axes, order)), leaves_of(axes))
+  decreases axes.size
+
+  if axes.size > 0 {
+    last = axes.size - 1
+    room_without_axis(axes, last)
+    prove axes.without(last) == axes[..last]
+    if order.find(last) is some(at) {
+      reordered_are_within(axes[..last], order.without(at))
+      room_without_axis(picked(axes, order), at)
+      prove picked(axes, order).without(at) == picked(axes[..last], order.without(at))
+    } else {
+      reordered_are_within(axes[..last], order)
+      prove picked(axes, order) == picked(axes[..last], order)
     }
   } else {
     prove order.size == 0 or order[0] < 0

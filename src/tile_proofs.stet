@@ -119,3 +119,18 @@ proof fn joined_axes_add_up(slow: [Axis], fast: [Axis], first: [Int], second: [I
     joined_axes_add_up(slow, fast[..fast.size - 1], first, second[..fast.size - 1])
   }
 }
+
+proof fn pairs_take_the_same_room(pairs: [Axis], slow: [Axis], fast: [Axis]) {
+  require slow.size == pairs.size, fast.size == pairs.size
+  require every at in 0..pairs.size { pairs[at].leaves == slow[at].leaves + fast[at].leaves }
+  claim ranges.is_made_of(leaves_of(pairs), leaves_of(slow), leaves_of(fast))
+
+  if pairs.size > 0 {
+    last = pairs.size - 1
+    pairs_take_the_same_room(pairs[..last], slow[..last], fast[..last])
+    ranges.of_joined(leaves_of(pairs[..last]), pairs[last].leaves)
+    ranges.of_joined(leaves_of(slow[..last]), slow[last].leaves)
+    ranges.of_joined(leaves_of(fast[..last]), fast[last].leaves)
+    ranges.of_joined(slow[last].leaves, fast[last].leaves)
+  }
+}

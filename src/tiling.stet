@@ -181,12 +181,14 @@ pub fn Layout.blocked(self, pattern: Layout) -> Layout fails Problem {
 
   copies = @repeated(pattern)
   axes = copies.axes()
-  pairs = List.filled_by(@rank(), at => axes[at].around(axes[@rank() + at]))
-  matrix = rearranged(copies.start, pairs)
-
+  rank = axes.size / 2
+  pairs = List.filled_by(rank, at => axes[at].around(axes[rank + at]))
   spec slow = axes[..pairs.size]
   spec fast = axes[pairs.size..]
   prove axes == slow + fast and are_cut(pairs, slow, fast)
+  proof pairs_take_the_same_room(pairs, slow, fast)
+  proof ranges.of_joined(leaves_of(slow), leaves_of(fast))
+  matrix = rearranged(copies.start, pairs)
   prove sizes_of(slow) == pattern.dimensions() and sizes_of(fast) == @dimensions()
   prove every slot: [Int] {
     every inside: [Int] {

@@ -26,9 +26,11 @@ pub fn Layout.slice(self, axis: Int, from: Int, to: Int, step: Int = 1) -> Layou
   sliced = line.compose(kept)
   var axes = @axes()
   axes[axis] = sliced.as_axis()
-  view = rearranged(sliced.start, axes)
   prove kept.leaves.size == 1 and kept.leaves[0].stride == step
   prove kept.size == (to - from + step - 1) / step
+  prove capacity(kept.leaves) <= capacity(line.leaves)
+  proof replacement_fits(self, axes, axis, sliced.start)
+  view = rearranged(sliced.start, axes)
   prove every point: [Int] {
     if view.has_point(point) {
       view.shows(point, self, point.with_item_at(axis, from + point[axis] * step))
@@ -57,6 +59,9 @@ pub fn Layout.select(self, axis: Int, coordinate: Int) -> Layout fails Problem {
   start = @axis(axis).offset(coordinate)
   var axes = @axes()
   _ = axes.remove(axis)
+  prove axes == @parts().without(axis)
+  proof room_without_axis(@parts(), axis)
+  proof ranges.travel_is_in_range(@parts()[axis].leaves, coordinate)
   view = rearranged(start, axes)
   prove view.parts() == @parts().without(axis) and view.dimensions() == @dimensions().without(axis)
   prove every point: [Int] {
@@ -85,8 +90,9 @@ pub fn Layout.flipped(self, axis: Int) -> Layout fails Problem {
   check_axis(axis, @rank())
 
   var axes = @axes()
-  proof part_fits(self, axis)
   start = axes[axis].flip(@start)
+  proof mirror_is_within(axes[axis].leaves, @parts()[axis].leaves)
+  proof replacement_fits(self, axes, axis, start)
   view = rearranged(start, axes)
   proof lemmas.same_sizes_same_elements(axes[axis].leaves, @parts()[axis].leaves)
   prove view.dimensions() == @dimensions()
@@ -137,6 +143,7 @@ pub fn Layout.transposed(self) -> Layout {
 
   spec order = range_list(0, @outlines.size).reversed()
   prove @parts().reversed() == picked(@parts(), order)
+  proof reordered_are_within(@parts(), order)
   view = rearranged(@start, @axes().reversed())
   prove every point: [Int] {
     if @has_point(point) { view.shows(point.reversed(), self, point) }
@@ -171,6 +178,8 @@ pub fn Layout.permuted(self, order: [Int]) -> Layout fails Problem {
   }
 
   axes = @axes()
+  proof reordered_are_within(@parts(), order)
+  prove order.map(axis => axes[axis]) == picked(@parts(), order)
   view = rearranged(@start, order.map(axis => axes[axis]))
   prove every point: [Int] {
     if @has_point(point) { view.shows(picked(point, order), self, point) }
