@@ -31,7 +31,7 @@ pub fn wheels_for(leaves: [Leaf]) -> List<Wheel> {
 }
 
 // Goes on to the next element, or from the last to the first, and keeps `offset` in step.
-pub inline fn turn(edit wheels: List<Wheel>, edit offset: Int) {
+pub fn turn(edit wheels: [Wheel], edit offset: Int) {
   proved require is_set(wheels) and fits(offset - moved(wheels), leaves_on(wheels))
   claim leaves_on(wheels) == leaves_on(old wheels) and is_set(wheels)
   claim offset - moved(wheels) == old offset - moved(old wheels)
@@ -41,7 +41,7 @@ pub inline fn turn(edit wheels: List<Wheel>, edit offset: Int) {
   spec before = wheels
   spec start = offset - moved(wheels)
   proof counts_up(before)
-  for at in reverse 0..wheels.size {
+  for at, edit wheel in reverse wheels {
     invariant wheels.size == before.size and wheels[..at] == before[..at]
     invariant turned(before) == turned(before[..at]) + wheels[at..]
     invariant offset == start + moved(wheels)
@@ -53,7 +53,6 @@ pub inline fn turn(edit wheels: List<Wheel>, edit offset: Int) {
     }
 
     proof may_turn_to(wheels, at, wheels[at].turns)
-    edit wheel = wheels[at]
     if wheel.turns + 1 < wheel.leaf.size {
       wheel.turns += 1
       offset += wheel.leaf.stride
