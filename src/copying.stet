@@ -119,10 +119,15 @@ pub fn Layout.gather<T: Copy>(self, storage: [T]) -> List<T> fails Problem {
 
     prove @position(run.index) == run.offset
     prove @position(run.index + run.size - 1) == run.offset + run.size - 1
+
+    // The claims show that neither of these fails. But a user's release checks this function again
+    // for its own T, without the claims, and would be rejected over a guard.
     if run.size == 1 {
-      items.push(storage[run.offset])
-    } else {
+      items.push(storage.get(run.offset) else fail :out_of_range(run.offset, storage.size))
+    } else if run.offset >= 0 and 0 <= run.size <= storage.size - run.offset {
       items.extend(storage[run.offset..run.offset + run.size])
+    } else {
+      fail :out_of_range(run.offset, storage.size)
     }
   }
 

@@ -1,0 +1,33 @@
+#!/bin/sh
+# Adds the package to a new project, as a user would. Nothing may be warned of, and the README's
+# example has to be released and print what it says, beside copies of the user's own types.
+set -eu
+package=$(pwd)
+scratch=$(mktemp -d)
+trap 'rm -rf "$scratch"' EXIT
+
+stet new "$scratch/user" tool empty
+cd "$scratch/user"
+stet add "$package" local/layouts > ../added 2>&1 || { cat ../added; exit 1; }
+if grep -i 'panic\|guard\|terminate\|not proved' ../added; then exit 1; fi
+
+# The example's last line closes `main`, so it's left off until these lines are in.
+awk '/^```/ { inside = /stet/; next } inside' "$package/README.md" | sed '$d' > src/main.stet
+cat >> src/main.stet <<'END'
+
+  turned = layouts.row_major([2, 2]).transposed()
+  words: List<Text> = ["a", "b", "c", "d"]
+  Console.print("{turned.gather(words)} {turned.gather([0.5, 1.5, 2.5, 3.5])}")
+}
+END
+
+stet release
+out/main > ../printed
+diff - ../printed <<'END'
+(2,4):(6,1)+7
+15
+(2,2):(1,6)+7
+4 from 7 to 0
+4 from 13 to 4
+["a", "c", "b", "d"] [0.5, 2.5, 1.5, 3.5]
+END
