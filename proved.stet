@@ -1,5 +1,30 @@
 // Rules that take several calls, proved of the calls that a user would make.
-import ./layouts { Layout, Run }
+import ./layouts { Layout, Run, index_at, is_inside }
+
+// At any coordinates, a composition gives the offset that its two parts give in turn.
+pub fn composes_exactly(outer: Layout, inner: Layout, point: [Int]) -> Bool {
+  claim result
+
+  both = outer.compose(inner) catch _ { return true }
+  if both.shape() != inner.shape() { return false }
+  index = inner.at(point) catch _ { return true }
+  (both.at(point) == outer.offset(index)) catch _ { false }
+}
+
+// Whether or not a reshape needs a copy, the item at any new coordinates is the one that had their
+// index.
+pub fn item_after_reshape(layout: Layout, storage: [Int], shape: [Int], point: [Int]) -> Int
+    fails layouts.Problem {
+  require storage.size >= layout.storage_size
+  claim if succeeds {
+    is_inside(point, shape) and result == storage[layout.position(index_at(point, shape))]
+  }
+
+  match layout.reshape(shape) {
+    :free(view) => storage[view.at(point)]
+    :needs_copy(packed, _) => layout.gather(storage)[packed.at(point)]
+  }
+}
 
 // A loop over the runs meets every element once, in order and at its offset, and no run could be
 // longer at either end.

@@ -92,6 +92,7 @@ pub fn nest(parts: [Layout]) -> Layout fails Problem {
 
 // Nests the axes in `from..to` inside a single axis. No offset changes.
 pub fn Layout.grouped(self, from: Int, to: Int) -> Layout fails Problem {
+  claim succeeds == (0 <= from <= to <= @dimensions().size)
   claim if succeeds { result.has_offsets_of(self) }
 
   check_range(from, to, @rank())
@@ -101,9 +102,11 @@ pub fn Layout.grouped(self, from: Int, to: Int) -> Layout fails Problem {
 
 // Makes every leaf a top-level axis. No offset changes.
 pub fn Layout.flattened(self) -> Layout {
-  claim result.has_offsets_of(self)
+  claim result.has_offsets_of(self) and result.dimensions() == @leaves.map(leaf => Int(leaf.size))
 
-  Layout { ..self, outlines: nesting.unnested(@leaves.size) }
+  flattened = Layout { ..self, outlines: nesting.unnested(@leaves.size) }
+  proof of_unnested(flattened)
+  flattened
 }
 
 fn Layout.axes(self) -> List<Axis> {
