@@ -40,3 +40,11 @@ test "what a layout doesn't have is refused" {
   expect nest([row_major([1 << 32]), row_major([1 << 32])]) fails :too_large
   expect nest([Layout([], [], 1 << 62), Layout([], [], 1 << 62)]) fails :too_large
 }
+
+test "a layout that's nested in another keeps its own axes" (a: Sample, b: Sample) {
+  inner = b.layout()
+  if inner.rank() == 1 { return }  // A lone axis gets no brackets of its own.
+
+  nested = nest([a.layout(), inner])
+  expect nested.axis(1) == inner.starting_at(nested.start)
+}

@@ -34,3 +34,10 @@ test "the largest layout works" {
   expect Layout([most], [-1], most - 1).offset(most - 1) == 0
   expect Layout([2], [most - 1]).storage_size == most
 }
+
+test "column-major is row-major with its axes reversed" (sample: Sample) {
+  shape = sample.layout().shape()
+  expect column_major(shape) == row_major(shape.reversed()).transposed()
+}
+
+expect column_major([4, 2, 3]) == Layout([4, 2, 3], [1, 4, 8])

@@ -1,6 +1,6 @@
 import layouts { Layout, Problem, parse, row_major }
 import random
-import ./model { Sample, coordinates_of, is_strided, listed }
+import ./model { Sample, coordinates_of, counting, is_strided, listed, pick_range }
 
 fn composed(outer: Str, inner: Str) -> Text { "{parse(outer).compose(parse(inner))}" }
 
@@ -58,6 +58,20 @@ test "with two outer leaves, a composition is only refused if no layout would do
     expect composes(outer, inner) == (sums == wanted and is_strided(down) and is_strided(across))
   }
 }
+
+test "a view of the outer layout's own leaves is never refused" (sample: Sample, picks: [u8; 15]) {
+  outer = sample.layout()
+  var inner = row_major(outer.flattened().shape())
+  for axis, size in inner.shape() {
+    (from, to) = pick_range(picks[axis], picks[5 + axis], max(size - 1, 0))
+    inner = inner.slice(axis, from, min(to + 1, size), 1 + Int(picks[10 + axis]) % 2)
+    if picks[10 + axis] % 3 == 0 { inner = inner.flipped(axis) }
+  }
+
+  expect composes(outer, inner.permuted(counting(inner.rank()).sorted_by(axis => picks[axis])))
+}
+
+expect composed("(2,2,2,2,2):(1,3,9,27,81)", "(2,2,2):(-16,4,1)+18") == "(2,2,2):(-1,9,81)+28"
 
 test "huge layouts compose without a visit to their elements" {
   side = 1 << 31

@@ -51,6 +51,8 @@ test complement {
   "(2,2):(6,1)", 24 => "(2,3):(12,2)"
 }
 
+expect parse("4:2").complement(0).size == 0
+
 test "a complement that can't be exact is refused" {
   expect complement("4:1", 10) fails :does_not_divide(4, 10)
   expect complement("4:1", -4) fails :negative_size(-4)

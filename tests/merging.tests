@@ -50,3 +50,12 @@ test "a leaf whose next step would overflow is left alone" {
   layout = Layout([2, 2], [1, 1 << 62])
   expect layout.merged() == layout
 }
+
+test "each axis is merged as far as it would be alone" (sample: Sample) {
+  layout = sample.layout()
+  for axis in 0..layout.rank() {
+    alone = layout.axis(axis).merged()
+    within = layout.merged_within_axes().axis(axis)
+    expect within == if alone.rank() == 0 { Layout([1], [0], layout.start) } else { alone }
+  }
+}

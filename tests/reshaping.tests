@@ -17,6 +17,7 @@ test reshaped {
   "(2,3):(0,0)", [6]            => "6:0"
   "(1,1):(4,9)+3", []           => "():()+3"
   "(0,3):(1,7)", [5, 0]         => "(5,0):(0,0)"
+  "0:1+4", [0, 2]               => "(0,2):(0,0)+4"
 }
 
 test "a shape of another size is refused" {

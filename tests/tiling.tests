@@ -15,6 +15,7 @@ test "a tile shows its own part of each axis" (sample: Sample, picks: [u8; 8]) {
   tile_shape = List.filled_by(rank, axis => shape[axis].gcd(1 + Int(picks[axis])))
   tiles = layout.tiled(tile_shape) catch :not_strided {
     expect counting(rank).any(axis => layout.axis(axis).leaves.size > 1)
+    expect counting(rank).any(axis => not can_be_cut(layout.axis(axis), tile_shape[axis]))
     return
   }
 
@@ -44,6 +45,9 @@ test "dividing shows every element once" (sample: Sample, pick: u8) {
 }
 
 expect parse("24:1").divided(parse("(2,2):(1,4)")) == parse("((3,2),(2,2)):((8,2),(1,4))")
+
+expect parse("0:1").divided(parse("2:2")).shape() == [0, 2]
+expect parse("((4,3)):((1,5))").tiled([6]) == parse("(2,(2,3)):(2,(1,5))")
 
 test "a tile of several leaves keeps their order" (sample: Sample, picks: u8) {
   whole = sample.shuffled()
@@ -141,6 +145,9 @@ test "blocks make a matrix whose tiles are those blocks" {
 expect parse("(2,2):(4,1)+1").blocked(parse("(2,2):(-3,1)+4"))
   == parse("((2,2),(2,2)):((-21,4),(7,1))+29")
 
+// The pattern's axis comes first inside each pair, with its nesting.
+expect parse("2:1").blocked(parse("((2,3)):((1,2))")) == parse("(((2,3),2)):(((2,4),1))")
+
 test "a coordinate picks a block, and then an element in it" (a: Sample, b: Sample) {
   rank = min(a.layout().rank(), b.layout().rank())
   block = with_rank(a.layout(), rank)
@@ -153,6 +160,11 @@ test "a coordinate picks a block, and then an element in it" (a: Sample, b: Samp
     inside = block.at(List.filled_by(rank, axis => point[axis] % sizes[axis]))
     expect matrix.at(point) == slot * block.storage_size + inside
   }
+}
+
+fn can_be_cut(line: Layout, size: Int) -> Bool {
+  _ = line.compose(row_major([line.size / size, size])) catch :not_strided { return false }
+  true
 }
 
 // Checks the copies against the slots that a search finds, and returns whether they were made.

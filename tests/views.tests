@@ -9,6 +9,7 @@ test "views of a matrix" {
   expect matrix.transposed() == parse("(6,4):(1,6)")
   expect matrix.starting_at(24) == parse("(4,6):(6,1)+24")
   expect matrix.slice(0, 4, 4).shape() == [0, 6]
+  expect matrix.starting_at(5).slice(0, 4, 4) == parse("(0,6):(0,1)+5")
 }
 
 test "a nested axis is sliced where its members allow" {
@@ -17,6 +18,7 @@ test "a nested axis is sliced where its members allow" {
   expect layout.slice(1, 1, 12, 5) == parse("(2,3):(100,4)+3")
   expect layout.slice(1, 1, 7) == parse("(2,(2,3)):(100,(-2,3))+3")
   expect layout.slice(1, 1, 6) fails :not_strided
+  expect parse("((2,2,2)):((1,3,9))").slice(0, 4, 8) == parse("((2,2)):((3,9))+1")
 }
 
 test "a slice shows the coordinates that were asked for" (sample: Sample, picks: [u8; 3]) {
@@ -27,6 +29,8 @@ test "a slice shows the coordinates that were asked for" (sample: Sample, picks:
     wanted = offsets_where(layout, axis, n => from <= n < to and (n - from) % step == 0)
     sliced = layout.slice(axis, from, to, step) catch :not_strided {
       expect layout.axis(axis).leaves.size > 1
+      kept = Layout([(to - from + step - 1) / step], [step], from)
+      expect layout.axis(axis).compose(kept) fails :not_strided
       continue
     }
 
