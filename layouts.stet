@@ -71,10 +71,7 @@ pub proof fn storage_is_tight(layout: Layout) {
   claim layout.storage_size == 0
     or any index in 0..layout.size { layout.position(index) == layout.storage_size - 1 }
 
-  if layout.size > 0 {
-    ranges.ends_are_reached(layout.leaves)
-    prove layout.position(ranges.farthest(layout.leaves, true)) == layout.storage_size - 1
-  }
+  if layout.size > 0 { ranges.ends_are_reached(layout.leaves) }
 }
 
 // A layout with these sizes and strides. A stride may be 0, or negative if `start` leaves room.

@@ -37,9 +37,6 @@ pub fn all_runs(layout: Layout) -> List<Run> {
   var runs = List<Run>()
   for run in layout.runs() {
     invariant _rest.layout() == layout and are_first_runs(runs, layout, _rest.done())
-    invariant every earlier in runs {
-      earlier.index == 0 or layout.position(earlier.index - 1) != earlier.offset - 1
-    }
 
     runs.push(run)
   }

@@ -93,12 +93,10 @@ pub fn cut(outer: [Leaf], start: Count, leaf: Leaf) -> List<Leaf>? {
     invariant rest.size > 0 and fits(start, [rest])
     decreases rest.size
 
-    proof every_leaf_can_step(start, [rest])
     size = straight_run(outer, start, rest)
     if size >= rest.size { return [rest] + pieces }
     if size < 2 or rest.size % size != 0 { return none }
 
-    proof ranges.steps_are_in_reach(rest, size)
     proof ranges.steps_are_in_reach(rest, rest.size - size)
     fast = Leaf { size, stride: rest.stride }
     slow = Leaf { size: rest.size / size, stride: rest.stride * size }
@@ -163,7 +161,6 @@ proof fn stays_in_range(offset: Int, leaves: [Leaf], outer: [Leaf], start: Int, 
   claim lowest(outer) <= offset + lowest(leaves) and offset + highest(leaves) <= highest(outer)
 
   lemmas.same_sizes_same_elements(leaves, inner)
-  every_leaf_can_step(start, inner)
   ranges.ends_are_reached(leaves)
   ranges.travel_is_in_range(outer, start + travel(inner, ranges.farthest(leaves, true)))
   ranges.travel_is_in_range(outer, start + travel(inner, ranges.farthest(leaves, false)))

@@ -44,8 +44,6 @@ pub fn Layout.compose(self, inner: Layout) -> Layout fails Problem {
     }
 
     proof ranges.of_one(inner.leaves, at)
-    proof ranges.slice_is_within(inner.leaves, at, at + 1)
-    prove inner.leaves[at..at + 1] == [leaf]
     split = chain.cut(outer, inner.start, leaf) else fail :not_strided
     proof lemmas.joined_agree(inner.leaves[..at], [leaf], pieces, split)
     pieces.extend(split)
@@ -78,9 +76,7 @@ fn Layout.emptied(self, start: Int) -> Layout {
 
   leaves = @leaves.map(leaf => Leaf { ..leaf, stride: 0 })
   proof ranges.same_sizes_same_capacity(leaves, @leaves)
-  prove lowest(leaves) == 0 and highest(leaves) == 0
   emptied = derived(start, leaves, @outlines)
-  proof lemmas.same_sizes_same_elements(leaves, @leaves)
   proof same_sizes_same_shape(emptied, self)
   emptied
 }

@@ -117,8 +117,6 @@ proof fn of_unnested(layout: Layout) {
   claim layout.outlines.size == layout.leaves.size
   claim every axis in 0..layout.leaves.size { layout.parts()[axis].leaves == [layout.leaves[axis]] }
   claim layout.dimensions() == layout.leaves.map(leaf => Int(leaf.size))
-
-  prove every end in 0..=layout.outlines.size { leaf_total(layout.outlines[..end]) == end }
 }
 
 proof fn leaves_multiply(axes: [Axis], leaves: [Leaf], point: [Int]) {
@@ -129,7 +127,6 @@ proof fn leaves_multiply(axes: [Axis], leaves: [Leaf], point: [Int]) {
   if axes.size > 0 {
     last = axes.size - 1
     leaves_multiply(axes[..last], leaves[..last], point[..last])
-    prove leaves.map(leaf => leaf.stride)[..last] == leaves[..last].map(leaf => leaf.stride)
   }
 }
 
@@ -148,7 +145,9 @@ proof fn same_sizes_same_shape(a: Layout, b: Layout) {
   claim a.dimensions() == b.dimensions()
 
   prove every axis in 0..a.outlines.size { a.dimensions()[axis] == b.dimensions()[axis] } by {
-    lemmas.same_sizes_same_elements(a.parts()[axis].leaves, b.parts()[axis].leaves)
+    first = leaf_total(a.outlines[..axis])
+    end = leaf_total(a.outlines[..axis + 1])
+    lemmas.same_sizes_same_elements(a.leaves[first..end], b.leaves[first..end])
   }
 }
 
@@ -167,7 +166,6 @@ proof fn one_more_axis(layout: Layout, axis: Int) {
   first = leaf_total(layout.outlines[..axis])
   end = leaf_total(layout.outlines[..axis + 1])
   lemmas.elements_of_slices(layout.leaves[..end], first)
-  lemmas.elements_of_slices(layout.leaves, first)
 }
 
 // Two layouts have one shape if their axes end after the same numbers of elements.

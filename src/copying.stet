@@ -44,14 +44,11 @@ pub fn Layout.runs(self) -> Runs {
   claim result.layout() == self and result.done() == 0
 
   var leaves = flat.merged(@leaves), row_size: Count = 1
-  spec merged = leaves
   if leaves.last() is some(fastest) and fastest.stride == 1 {
     row_size = fastest.size
     _ = leaves.pop()
-    prove leaves + [Leaf { size: row_size, stride: 1 }] == merged
   }
 
-  prove agree(leaves + [Leaf { size: row_size, stride: 1 }], merged)
   wheels = odometer.wheels_for(leaves)
   Runs { source: proof_only(self), wheels, row_size, offset: @start, index: 0, end: @size }
 }
@@ -83,6 +80,9 @@ pub Runs is Iterator {
       proof is_at_a_row(self)
       run.size += @row_size
       @advance()
+
+      // The run's last element is inside the storage, so its end fits in an Int.
+      prove @source.position(@index - 1) == run.offset + run.size - 1
       proof if @index < @end { is_at_a_row(self) }
 
       // Rows that don't merge can still touch, as the middle two of 0, 2, 3, 5 do.
@@ -115,6 +115,8 @@ pub fn Layout.gather<T: Copy>(self, storage: [T]) -> List<T> fails Problem {
   items.reserve(@size)
   for run in @runs() {
     invariant _rest.layout() == self and items.size == _rest.done()
+
+    // The items so far are the elements of the runs so far.
     invariant every index in 0..items.size { identical(items[index], storage[@position(index)]) }
 
     prove @position(run.index) == run.offset
@@ -148,13 +150,13 @@ proof fn is_at_a_row(runs: Runs) {
   claim every index in runs.index..runs.index + runs.row_size {
     runs.source.position(index) == runs.offset + index - runs.index
   } by {
-    leaves = odometer.leaves_on(runs.wheels) + [Leaf { size: runs.row_size, stride: 1 }]
     lemmas.takes_apart(odometer.reading(runs.wheels), runs.row_size, index - runs.index)
-    prove travel(leaves, index) == odometer.moved(runs.wheels) + index - runs.index
   }
 
   odometer.shows_an_element(runs.wheels)
   row = Leaf { size: runs.row_size, stride: 1 }
   ranges.agreeing_have_one_range(odometer.leaves_on(runs.wheels) + [row], runs.source.leaves)
+
+  // The wheels alone need no more room than they do with the row.
   ranges.of_joined(odometer.leaves_on(runs.wheels), [row])
 }

@@ -11,6 +11,7 @@ pub fn gaps(rungs: [Rung]) -> (List<Leaf>, Int) fails Problem {
 
   var places = List<Leaf>(), period = 1
   for at, rung in rungs {
+    // The places so far, with the rungs below this one, fill a block of `period` offsets.
     invariant period > 0 and fills(places, rungs[..at], period)
 
     if rung.stride == 0 or rung.stride % period != 0 { fail :not_a_tile }
@@ -18,7 +19,6 @@ pub fn gaps(rungs: [Rung]) -> (List<Leaf>, Int) fails Problem {
     proof fills_with_copies(places, rungs[..at], gap)
     places.insert(0, gap)
     proof fills_with_rung(places, rungs[..at], rung)
-    prove rungs[..at] + [rung] == rungs[..at + 1]
     period = rung.stride.checked_mul(rung.size) else fail :too_large
   }
 

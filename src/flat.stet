@@ -96,7 +96,6 @@ pub fn bounds(start: Int, leaves: [Leaf]) -> Bounds? {
   for at, leaf in leaves {
     invariant low == start + lowest(leaves[..at]) and high == start + highest(leaves[..at])
 
-    proof ranges.slice_is_within(leaves, 0, at + 1)
     reach = try max(leaf.size - 1, 0).checked_mul(leaf.stride)
     if reach < 0 { low = try low.checked_add(reach) } else { high = try high.checked_add(reach) }
   }

@@ -134,9 +134,6 @@ pub proof fn fills_every_offset(tile: Layout, places: Layout, total: Int, offset
     any i in 0..tile.size { places.position(a) + tile.position(i) == offset }
   }
 
-  prove tile.size > 0
-  prove every n in 0..total { 0 <= n / tile.size < places.size }
-
   offsets =
     range_list(0, total).map(n => places.position(n / tile.size) + tile.position(n % tile.size))
   pigeonhole_in_range(offsets, each => each, 0, total)

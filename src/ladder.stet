@@ -116,16 +116,17 @@ spec fn is_extended(ladder: Ladder, before: Ladder, leaf: Leaf, weight: Int) -> 
 }
 
 proof fn one_more_rung(before: Ladder, ladder: Ladder, start: Int, leaf: Leaf, fast: [Leaf]) {
-  require before.describes(start, fast), leaf.size > 0
+  require before.describes(start, fast), before.spans(start, fast), leaf.size > 0
   require if leaf.size == 1 {
     ladder == before
   } else {
     is_extended(ladder, before, leaf, elements(fast))
   }
 
-  claim ladder.describes(start, [leaf] + fast)
+  claim ladder.describes(start, [leaf] + fast) and ladder.spans(start, [leaf] + fast)
 
   lemmas.elements_of_joined([leaf], fast)
+  ranges.of_joined([leaf], fast)
   prove combinations(ladder.rungs) == elements(fast) * leaf.size
   prove every index: Count {
     start + travel([leaf] + fast, index) == ladder.offset + climbed(ladder.rungs, index)
@@ -142,11 +143,11 @@ proof fn order_is_ignored(a: [Rung], b: [Rung]) {
     climbed(a, index) == climbed(b, index) and counted(a, index) == counted(b, index)
   }
 
-  claim combinations(a) == combinations(b)
+  claim combinations(a) == combinations(b) and height(a) == height(b)
+  claim least_count(a) == least_count(b) and most_count(a) == most_count(b)
   decreases a.size
 
   if a.last() is some(last) {
-    prove b.has(last)
     if b.find(last) is some(at) {
       order_is_ignored(a[..a.size - 1], b.without(at))
       without_rung(b, at)
@@ -159,10 +160,7 @@ proof fn without_rung(rungs: [Rung], at: Int) {
   claim combinations(rungs) == combinations(rungs.without(at)) * rungs[at].size
 
   last = rungs.size - 1
-  if at < last {
-    without_rung(rungs[..last], at)
-    prove rungs.without(at)[..last - 1] == rungs[..last].without(at)
-  }
+  if at < last { without_rung(rungs[..last], at) }
 }
 
 // Whether these leaves take each height on the rungs to what was added to the index on the way.
@@ -204,7 +202,6 @@ pub proof fn steps_are_found(rungs: [Rung], at: Int, index: Int) {
   claim climbed(rungs[..at + 1], index) % rungs[at].stride == climbed(rungs[..at], index)
 
   stays_below_the_top(rungs[..at], index)
-  lemmas.takes_apart(rungs[at].steps(index), rungs[at].stride, climbed(rungs[..at], index))
 }
 
 pub proof fn stays_below_the_top(rungs: [Rung], index: Int) {

@@ -20,7 +20,6 @@ pub proof fn travel_of_pair(slow: [Leaf], fast: [Leaf], i: Int, j: Int) {
   claim travel(slow + fast, i * elements(fast) + j) == travel(slow, i) + travel(fast, j)
 
   elements_of_joined(slow, fast)
-  takes_apart(i, elements(fast), j)
   travel_of_joined(slow, fast, i * elements(fast) + j)
   travel_wraps(fast, i, j)
 }
@@ -33,7 +32,6 @@ pub proof fn travel_wraps(leaves: [Leaf], laps: Int, index: Int) {
   if leaves.last() is some(last) and last.size > 0 {
     rest = leaves[..leaves.size - 1]
     travel_wraps(rest, laps, index / last.size)
-    takes_apart(laps * elements(rest) + index / last.size, last.size, index % last.size)
   }
 }
 
@@ -46,9 +44,6 @@ pub proof fn elements_of_joined(slow: [Leaf], fast: [Leaf]) {
 pub proof fn elements_of_slices(leaves: [Leaf], at: Int) {
   require 0 <= at <= leaves.size
   claim elements(leaves) == elements(leaves[..at]) * elements(leaves[at..])
-
-  elements_of_joined(leaves[..at], leaves[at..])
-  prove leaves[..at] + leaves[at..] == leaves
 }
 
 // Lists of leaves can be replaced piece by piece.

@@ -28,7 +28,6 @@ pub fn Layout.merged_within_axes(self) -> Layout {
     fewer = flat.at_least_one(flat.merged(axis))
     proof lemmas.joined_agree(@leaves[..first], axis, leaves, fewer)
     proof ranges.joined_within(@leaves[..first], axis, leaves, fewer)
-    prove @leaves[..first] + axis == @leaves[..first + axis.size]
     leaves.extend(fewer)
     outlines.push(nesting.group(nesting.unnested(fewer.size)))
     spec done = done + [Axis { leaves: fewer, outline: outlines[at] }]

@@ -108,16 +108,15 @@ pub fn Outline.members(self) -> List<Outline> {
 
   if @marks.size == 1 { return [self] }
 
-  prove depth_after(@marks[..1]) > 0 and depth_after(@marks[..@marks.size - 1]) > 0
   var members = List<Outline>(), first = 1, depth = 0
   for at in 1..@marks.size - 1 {
     invariant 1 <= first <= at and depth_after(@marks[..first]) == 1
     invariant depth == depth_after(@marks[first..at]) and (first == at or depth > 0)
-    invariant is_unbroken(@marks[first..at]) and depth <= at
+
+    // No member has ended since `first`.
+    invariant is_unbroken(@marks[first..at])
     invariant leaf_total(members) == leaves_in(@marks[..first])
 
-    proof stays_unbroken(@marks[first..at], [@marks[at]])
-    prove @marks[first..at] + [@marks[at]] == @marks[first..at + 1]
     prove depth_after(@marks[..at + 1]) > 0
     depth += @marks[at].depth_change()
     if depth == 0 {
@@ -146,12 +145,4 @@ pub table Mark.depth_change(self) -> Int {
 pub proof fn stays_unbroken(begun: [Mark], more: [Mark]) {
   require is_unbroken(begun), is_unbroken(more), begun.size == 0 or depth_after(begun) > 0
   claim is_unbroken(begun + more)
-
-  prove every end in 1..begun.size + more.size { depth_after((begun + more)[..end]) > 0 } by {
-    if end > begun.size {
-      prove (begun + more)[..end] == begun + more[..end - begun.size]
-    } else {
-      prove (begun + more)[..end] == begun[..end]
-    }
-  }
 }

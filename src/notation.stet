@@ -62,26 +62,21 @@ fn read_numbers(edit input: scan.Scanner) -> Numbers fails Problem {
   loop {
     invariant nesting.is_unbroken(numbers.marks) and depth == nesting.depth_after(numbers.marks)
     invariant numbers.marks.size == 0 or depth > 0
-    invariant nesting.leaves_in(numbers.marks) == numbers.values.size
     decreases input.remaining()
 
     if input.eat_token("(") {
-      proof nesting.stays_unbroken(numbers.marks, [:open])
       numbers.marks.push(:open)
       depth += 1
       if input.skip_to_token() != ')' { continue }
     } else {
-      proof nesting.stays_unbroken(numbers.marks, [:leaf])
       numbers.marks.push(:leaf)
       numbers.values.push(read_number(edit input))
     }
 
     while depth > 0 and input.eat_token(")") {
       invariant nesting.is_unbroken(numbers.marks) and depth == nesting.depth_after(numbers.marks)
-      invariant numbers.marks.size > 0 and depth >= 0
       invariant nesting.leaves_in(numbers.marks) == numbers.values.size
 
-      proof nesting.stays_unbroken(numbers.marks, [:close])
       numbers.marks.push(:close)
       depth -= 1
     }

@@ -101,7 +101,6 @@ pub proof fn shows_an_element(wheels: [Wheel]) {
   if wheels.last() is some(last) {
     rest = wheels[..wheels.size - 1]
     shows_an_element(rest)
-    lemmas.takes_apart(reading(rest), last.leaf.size, last.turns)
     prove leaves_on(wheels)[..rest.size] == leaves_on(rest)
   }
 }
@@ -116,7 +115,6 @@ proof fn may_turn_to(wheels: [Wheel], at: Int, turns: Int) {
   claim low <= moved(wheels) + (turns - wheels[at].turns) * wheels[at].leaf.stride <= high
 
   after = wheels.with_item_at(at, Wheel { ..wheels[at], turns })
-  prove leaves_on(after) == leaves_on(wheels)
   shows_an_element(after)
   ranges.travel_is_in_range(leaves_on(after), reading(after))
 }
@@ -129,6 +127,5 @@ proof fn begins_at_zero(wheels: [Wheel]) {
   if wheels.size > 0 {
     rest = wheels[..wheels.size - 1]
     begins_at_zero(rest)
-    prove leaves_on(wheels)[..rest.size] == leaves_on(rest)
   }
 }

@@ -76,11 +76,6 @@ pub proof fn ends_are_reached(leaves: [Leaf]) {
     rest = leaves[..leaves.size - 1]
     ends_are_reached(rest)
     lemmas.takes_apart(
-      farthest(rest, true),
-      last.size,
-      if last.stride > 0 { last.size - 1 } else { 0 },
-    )
-    lemmas.takes_apart(
       farthest(rest, false),
       last.size,
       if last.stride > 0 { 0 } else { last.size - 1 },
@@ -124,8 +119,6 @@ pub proof fn slice_is_within(leaves: [Leaf], from: Int, to: Int) {
 
   of_joined(leaves[..from], leaves[from..to])
   of_joined(leaves[..to], leaves[to..])
-  prove leaves[..from] + leaves[from..to] == leaves[..to]
-  prove leaves[..to] + leaves[to..] == leaves
 }
 
 // One leaf reaches no further than they all do.
@@ -133,10 +126,6 @@ pub proof fn of_one(leaves: [Leaf], at: Int) {
   require 0 <= at < leaves.size
   claim lowest(leaves) <= reach(leaves[at]) <= highest(leaves)
   claim elements(leaves) == 0 or leaves[at].size > 0
-
-  slice_is_within(leaves, at, at + 1)
-  lemmas.elements_of_slices(leaves, at)
-  lemmas.elements_of_slices(leaves[at..], 1)
 }
 
 pub proof fn steps_are_in_reach(leaf: Leaf, steps: Int) {

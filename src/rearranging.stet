@@ -13,13 +13,7 @@ proof fn without_axis(axes: [Axis], point: [Int], at: Int) {
     == displacement(axes.without(at), point.without(at)) + travel(axes[at].leaves, point[at])
 
   last = axes.size - 1
-  if at < last {
-    without_axis(axes[..last], point[..last], at)
-    prove axes.without(at)[..last - 1] == axes[..last].without(at)
-    prove point.without(at)[..last - 1] == point[..last].without(at)
-  } else {
-    prove axes.without(at) == axes[..last] and point.without(at) == point[..last]
-  }
+  if at < last { without_axis(axes[..last], point[..last], at) }
 }
 
 proof fn room_without_axis(axes: [Axis], at: Int) {
@@ -28,9 +22,7 @@ proof fn room_without_axis(axes: [Axis], at: Int) {
 
   slow = leaves_of(axes[..at])
   fast = leaves_of(axes[at + 1..])
-  prove axes == axes[..at] + [axes[at]] + axes[at + 1..]
   prove leaves_of(axes) == slow + axes[at].leaves + fast
-  prove leaves_of(axes.without(at)) == slow + fast
   ranges.of_joined(slow, axes[at].leaves)
   ranges.of_joined(slow + axes[at].leaves, fast)
   ranges.of_joined(slow, fast)
@@ -45,7 +37,6 @@ proof fn replacement_fits(whole: Layout, axes: [Axis], at: Int, start: Int) {
 
   room_without_axis(axes, at)
   room_without_axis(whole.parts(), at)
-  prove axes.without(at) == whole.parts().without(at)
 }
 
 // If one axis is replaced by a view of itself, the whole layout is a view of what it was.
@@ -125,12 +116,9 @@ proof fn order_is_ignored(axes: [Axis], point: [Int], order: [Int]) {
       order_is_ignored(axes[..last], point[..last], order.without(at))
       without_axis(picked(axes, order), picked(point, order), at)
       prove picked(axes, order).without(at) == picked(axes[..last], order.without(at))
-      prove picked(point, order).without(at) == picked(point[..last], order.without(at))
     } else {
       order_is_ignored(axes[..last], point[..last], order)
     }
-  } else {
-    prove order.size == 0 or order[0] < 0
   }
 }
 
@@ -143,7 +131,6 @@ proof fn reordered_are_within(axes: [Axis], order: [Int]) {
   if axes.size > 0 {
     last = axes.size - 1
     room_without_axis(axes, last)
-    prove axes.without(last) == axes[..last]
     if order.find(last) is some(at) {
       reordered_are_within(axes[..last], order.without(at))
       room_without_axis(picked(axes, order), at)
@@ -152,8 +139,6 @@ proof fn reordered_are_within(axes: [Axis], order: [Int]) {
       reordered_are_within(axes[..last], order)
       prove picked(axes, order) == picked(axes[..last], order)
     }
-  } else {
-    prove order.size == 0 or order[0] < 0
   }
 }
 

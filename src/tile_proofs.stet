@@ -33,12 +33,6 @@ pub proof fn one_place_for_each(grid: [Int], tile_shape: [Int], whole: [Int], po
         other_tile == tile and other_inside == inside
       }
     }
-  } by {
-    prove every axis in 0..point.size {
-      other_tile[axis] == tile[axis] and other_inside[axis] == inside[axis]
-    } by {
-      lemmas.takes_apart(other_tile[axis], tile_shape[axis], other_inside[axis])
-    }
   }
 }
 
@@ -87,7 +81,6 @@ proof fn halves_are_cut(line: Layout, halves: Layout) {
       }
     } by {
       lemmas.travel_of_pair(slow, fast, i, j)
-      prove halves.position(i * elements(fast) + j) == line.position(i * elements(fast) + j)
     }
   }
 }

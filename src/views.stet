@@ -117,13 +117,11 @@ fn Axis.flip(edit self, start: Int) -> Int {
   var end = start
   spec before = @leaves
   for at in 0..@leaves.size {
+    // The leaves before `at` have been turned, and the others are as they were.
     invariant @leaves.size == before.size and @leaves[at..] == before[at..]
     invariant mirrors(@leaves[..at], before[..at])
     invariant end == start + lowest(before[..at]) + highest(before[..at])
 
-    proof ranges.of_one(before, at)
-    proof ranges.slice_is_within(before, 0, at + 1)
-    prove @leaves[at] == before[at]
     edit leaf = @leaves[at]
     if leaf.size > 1 {
       end += (leaf.size - 1) * leaf.stride
@@ -173,6 +171,9 @@ pub fn Layout.permuted(self, order: [Int]) -> Layout fails Problem {
     invariant every other: Int { seen.has(other) == order[..at].has(other) }
 
     check_axis(axis, @rank())
+
+    // An axis that has been seen is one of the earlier ones.
+    prove seen.has(axis) == any earlier in 0..at { order[earlier] == axis }
     if seen.has(axis) { fail :repeated_axis(axis) }
     seen.add(axis)
   }
