@@ -14,6 +14,7 @@
 5. The runs of a copy move every element once, to the right place, and no run could be longer.
 6. An inverse takes every offset back to the index that it came from.
 7. Slices, transposes and tiles show the elements that were asked for, and tiles leave none out and show none twice.
+8. No call panics or loops forever. One that can't be answered fails with a `Problem`.
 
 ## Other rules
 - An inner layout's offsets have to be indexes of the outer one. The outer layout isn't extended past its size.

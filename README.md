@@ -48,19 +48,37 @@ An axis may be nested. `(2,(3,4)):(100,(1,3))` has the shape `[2, 12]`, and its 
 A call that's refused fails with a `Problem`, which prints its reason. Only `gather` and a loop over `runs()` take longer for more elements.
 
 ## What's proved
-These hold for every call that returns. That valid calls do return, without a panic or a needless refusal, is only tested.
-- A composed layout has, at every index, exactly the offset that its two parts give in turn.
-- Merging, grouping and flattening axes change neither the number of elements nor the offset at any index.
-- A reshape that's called free has the sizes that were asked for, and every element's offset is what it was.
-- `offset` accepts just the indexes below `size`, and its answer is at least 0 and below `storage_size`.
+**No call panics, wraps around or loops forever,** short of running out of memory. A layout whose size or storage doesn't fit in an Int is refused.
 
-## What's checked as it runs
-- Each call of `inverse` checks that its answer takes every offset back to its index, and would panic if it didn't.
-- Arithmetic never wraps. A layout whose size or storage doesn't fit in an Int is refused.
+These accept just the arguments that make sense:
+- `offset` takes the indexes below `size`, and `at` the coordinates inside `shape()`. The two agree, with the last axis fastest. Every offset is at least 0 and below `storage_size`, which is no larger than it need be.
+- `select`, `flipped`, `transposed` and `permuted` have the shape that they should, and the right element at every coordinate.
+- Merging, grouping and flattening change neither the number of elements nor the offset at any index. `merged_within_axes` keeps the shape too.
+- The runs have every element once, in order and at its offset, and none could be longer at either end.
+- `gather` returns each element's item, in the order of their indexes. That's proved for items that are Ints or bytes, and other types go through the same code.
+
+These hold whenever the call isn't refused. That it's refused only when it has to be is only tested.
+- `Layout(sizes, strides, start)` has that shape, and each offset is the start plus the coordinates times the strides. In `row_major(sizes)`, each offset is its index.
+- A composed layout has the inner one's shape. At every index and every coordinate, it has exactly the offset that its two parts give in turn.
+- A reshape that's called free has the shape that was asked for, and every element's offset is what it was. One that needs a copy gives a packed layout of that shape, and all of the runs.
+- `slice`, `tiled`, `nest`, `repeated` and `blocked` have the shape that they should, and the right element at every coordinate. Tiles leave no element out, and show none twice.
+- Copies of a tile at its `complement` use each offset below the total once. `divided` has a tile at each of those places, with its elements in the tile's own order.
+- `interleaved` puts a whole copy in each slot that the pattern picks, and different slots never overlap.
+- An inverse takes every offset back to its index, and `index_of` finds the index of any offset that an element has.
+- If `is_contiguous` is true, the offsets count up by one.
+
+Each claim is at the top of its function, and proved.stet has those that take several calls. They speak of `position`, `position_at` and `dimensions`, which `offset`, `at` and `shape` are proved to return.
+
+`stet add` proves again that nothing panics, which takes about a minute the first time. A user's first release also proves a few of the package's claims again.
 
 ## What's only tested
 The rest is compared with plain lists of offsets on generated layouts, and tried near the limits of an Int:
-- `at` agrees with `offset`, `storage_size` is no larger than it need be, and each result has the shape that it should.
-- A reshape needs a copy only if no strides would do. Its runs have every element once, and none could be longer.
-- Slices, transposes, tiles, repeats, complements, `index_of` and `gather` give the right elements.
-- Merging joins all the leaves that it can, and a printed layout reads back the same.
+- Valid calls in the second list above aren't refused, and a refusal gives the right reason.
+- A reshape needs a copy only if no strides would do.
+- A complement's places are in rising order, which decides how `divided` numbers its tiles, and `interleaved` its slots.
+- `index_of` is none where no element is, and `is_contiguous` is true wherever it could be.
+- Merging joins all the leaves that it can.
+- The strides of `column_major`, the shapes of `grouped` and `axis`, and how each result is nested below its top-level axes.
+- `parse` reads what it's given, and a printed layout reads back the same.
+
+slow/adding.sh adds the package to a new project, checks that nothing is warned of, and releases the example above. The gate doesn't run it, so run it after a change to `gather` or to the proofs.

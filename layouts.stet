@@ -4,7 +4,7 @@
 
 pub module
 
-// A call that can't be answered fails with a `Problem`. `stet add` checks these two lines.
+// A call that can't be answered fails with a `Problem`.
 must not panic
 must terminate
 

@@ -1,4 +1,4 @@
-// Rules that take several calls, proved of the calls that a user would make.
+// Rules that take several calls, proved of the calls that a user would make. Nothing calls these.
 import ./layouts { Layout, Run, index_at, is_inside }
 
 // At any coordinates, a composition gives the offset that its two parts give in turn.
