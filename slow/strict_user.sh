@@ -1,6 +1,7 @@
 #!/bin/sh
 # A user who writes `must not panic` has the package's claims proved again in their own release,
-# with an empty cache and without proofs/found, which `stet add` doesn't copy. That has to pass.
+# with an empty cache and without proofs/found, which `stet add` doesn't copy. That has to pass,
+# whichever of the package's functions they call.
 set -eu
 package=$(pwd)
 scratch=$(mktemp -d)
@@ -9,17 +10,42 @@ export STET_CACHE="$scratch/cache"
 
 stet new "$scratch/user" tool empty
 cd "$scratch/user"
-stet add "$package" local/layouts
 
 cat > src/main.stet <<'END'
 must not panic
 
-import local/layouts
+import local/layouts { Layout, column_major, nest, parse, row_major }
+
+data Pixel { red: u8, green: u8 }
 
 fn main() {
-  Console.print("{layouts.column_major([2, 3]).inverse()}")
+  Console.print("{column_major([2, 3]).inverse()}")
+
+  a = parse("(4,4):(4,1)")
+  b = row_major([2, 2])
+  Console.print("{Layout.new([2], [3])} {nest([a, b])} {a.starting_at(3)}")
+  Console.print("{a.rank()} {a.shape()} {a.axis(0)} {a.is_contiguous()}")
+  Console.print("{a.at([1, 2])} {a.offset(7)} {a.index_of(3) else -1}")
+  Console.print("{a.slice(0, 0, 2)} {a.select(0, 1)} {a.flipped(0)}")
+  Console.print("{a.transposed()} {a.permuted([1, 0])} {a.compose(b)}")
+  Console.print("{a.grouped(0, 2)} {a.flattened()} {a.merged()} {a.merged_within_axes()}")
+  Console.print("{a.tiled([2, 2])} {a.divided(b)} {a.complement(32)}")
+  Console.print("{a.repeated(b)} {a.blocked(b)} {a.interleaved(b)}")
+  Console.print("{a.reshape([16]) is :free(_)}")
+  Console.print("{b.gather(List.filled(4, Pixel { red: 1, green: 2 }))}")
+  for run in a.runs() { Console.print("{run}") }
 }
 END
 
+# A function that's added to the package has to be called above.
+public=$(grep -l '^pub module\|^part of layouts' "$package"/*.stet "$package"/src/*.stet |
+  while read -r file; do sed -n 's/^pub fn \(Layout\.\)\{0,1\}\([a-z_]*\).*/\2/p' "$file"; done)
+test -n "$public"
+for name in $public; do
+  grep -q "[^a-z_]$name(" src/main.stet || { echo "the user doesn't call $name"; exit 1; }
+done
+
+stet add "$package" local/layouts
 stet release
-test "$(out/main)" = "(3,2):(1,3)"
+out/main > ../printed
+test "$(head -n 1 ../printed)" = "(3,2):(1,3)"
