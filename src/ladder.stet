@@ -79,6 +79,7 @@ pub fn of(start: Int, leaves: [Leaf]) -> Ladder {
     proof lemmas.elements_of_joined([leaf], leaves[at + 1..])
     if leaf.size > 1 { ladder.add(leaf, weight) }
     proof one_more_rung(before, ladder, start, leaf, leaves[at + 1..])
+    proof spans_one_more(before, ladder, start, leaf, leaves[at + 1..])
     prove [leaf] + leaves[at + 1..] == leaves[at..]
     weight *= leaf.size
   }
@@ -116,17 +117,16 @@ spec fn is_extended(ladder: Ladder, before: Ladder, leaf: Leaf, weight: Int) -> 
 }
 
 proof fn one_more_rung(before: Ladder, ladder: Ladder, start: Int, leaf: Leaf, fast: [Leaf]) {
-  require before.describes(start, fast), before.spans(start, fast), leaf.size > 0
+  require before.describes(start, fast), leaf.size > 0
   require if leaf.size == 1 {
     ladder == before
   } else {
     is_extended(ladder, before, leaf, elements(fast))
   }
 
-  claim ladder.describes(start, [leaf] + fast) and ladder.spans(start, [leaf] + fast)
+  claim ladder.describes(start, [leaf] + fast)
 
   lemmas.elements_of_joined([leaf], fast)
-  ranges.of_joined([leaf], fast)
   prove combinations(ladder.rungs) == elements(fast) * leaf.size
   prove every index: Count {
     start + travel([leaf] + fast, index) == ladder.offset + climbed(ladder.rungs, index)
@@ -135,6 +135,20 @@ proof fn one_more_rung(before: Ladder, ladder: Ladder, start: Int, leaf: Leaf, f
     lemmas.travel_of_joined([leaf], fast, index)
     lemmas.divide_twice(index, elements(fast), leaf.size)
   }
+}
+
+proof fn spans_one_more(before: Ladder, ladder: Ladder, start: Int, leaf: Leaf, fast: [Leaf]) {
+  require before.spans(start, fast), leaf.size > 0
+  require if leaf.size == 1 {
+    ladder == before
+  } else {
+    is_extended(ladder, before, leaf, elements(fast))
+  }
+
+  claim ladder.spans(start, [leaf] + fast)
+
+  lemmas.elements_of_joined([leaf], fast)
+  ranges.of_joined([leaf], fast)
 }
 
 proof fn order_is_ignored(a: [Rung], b: [Rung]) {

@@ -164,19 +164,7 @@ pub fn Layout.permuted(self, order: [Int]) -> Layout fails Problem {
   }
 
   check_rank(order.size, @rank())
-
-  var seen = Set<Int>()
-  for at, axis in order {
-    invariant are_different_axes(order[..at], order.size)
-    invariant every other: Int { seen.has(other) == order[..at].has(other) }
-
-    check_axis(axis, @rank())
-
-    // An axis that has been seen is one of the earlier ones.
-    prove seen.has(axis) == any earlier in 0..at { order[earlier] == axis }
-    if seen.has(axis) { fail :repeated_axis(axis) }
-    seen.add(axis)
-  }
+  check_order(order)
 
   axes = @axes()
   proof reordered_are_within(@parts(), order)
@@ -189,6 +177,24 @@ pub fn Layout.permuted(self, order: [Int]) -> Layout fails Problem {
   }
 
   view
+}
+
+// Refuses a list unless it has each number below its size once.
+fn check_order(order: [Int]) fails Problem {
+  claim succeeds == are_different_axes(order, order.size)
+
+  var seen = Set<Int>()
+  for at, axis in order {
+    invariant are_different_axes(order[..at], order.size)
+    invariant every other: Int { seen.has(other) == order[..at].has(other) }
+
+    check_axis(axis, order.size)
+
+    // An axis that has been seen is one of the earlier ones.
+    prove seen.has(axis) == any earlier in 0..at { order[earlier] == axis }
+    if seen.has(axis) { fail :repeated_axis(axis) }
+    seen.add(axis)
+  }
 }
 
 // The same layout, moved so that its first element is at `start`.
