@@ -81,4 +81,4 @@ The rest is compared with plain lists of offsets on generated layouts, and tried
 - The strides of `column_major`, the shapes of `grouped` and `axis`, and how each result is nested below its top-level axes.
 - `parse` reads what it's given, and a printed layout reads back the same.
 
-slow/adding.sh adds the package to a new project, checks that nothing is warned of, and releases the example above. The gate doesn't run it, so run it after a change to `gather` or to the proofs.
+Two scripts add the package to a new project. slow/adding.sh checks that nothing is warned of, and releases the example above. slow/strict_user.sh releases a program that says `must not panic` and calls every function. The gate doesn't run them, and a user's release can fail where the gate passes, so run both after a change to `gather`, a claim or a proof.

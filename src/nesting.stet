@@ -7,8 +7,11 @@ pub type Mark = open | close | leaf
 pub type Outline { pub readonly marks: List<Mark> = [:leaf], pub readonly leaf_count: Size = 1 }
   claim is_one_axis(@marks) and @leaf_count == leaves_in(@marks)
 
-// How many brackets are still open after these marks.
-pub spec fn depth_after(marks: [Mark]) -> Int { marks.sum(mark => mark.depth_change()) }
+// How many brackets are still open after these marks. This mustn't call `depth_change`. A user's
+// release would have to assume that the call returns, and then couldn't meet `must not panic`.
+pub spec fn depth_after(marks: [Mark]) -> Int {
+  marks.sum(mark => if mark == :open { 1 } else if mark == :close { -1 } else { 0 })
+}
 
 pub spec fn leaves_in(marks: [Mark]) -> Int { marks.count(mark => mark == :leaf) }
 
@@ -135,7 +138,7 @@ pub fn Outline.of(marks: [Mark]) -> Outline {
   Outline { marks, leaf_count: marks.count(mark => mark == :leaf) }
 }
 
-pub table Mark.depth_change(self) -> Int {
+table Mark.depth_change(self) -> Int {
   :open  => 1
   :close => -1
   :leaf  => 0
