@@ -25,6 +25,13 @@ test "a composition that can't be exact is refused" {
   expect composed("(2,2):(10,1)", "(2,2):(1,1)") fails :not_strided
 }
 
+test "an inner axis that just counts up is accepted, however it's nested" {
+  outer = parse("(3,2):(1,3)")
+  expect outer.compose(row_major([2, 3]).grouped(0, 2)) == outer.grouped(0, 2)
+  expect parse("(6,3):(1,6)").divided(row_major([3, 2])) == parse("(3,(2,3)):(2,(1,6))")
+  expect parse("2:2").interleaved(row_major([2, 3]).grouped(0, 2)) == parse("((3,2),2):((4,1),2)")
+}
+
 test "a composition gives what its parts give in turn" (a: Sample, b: Sample) {
   _ = composes(a.layout(), b.layout())
 }
