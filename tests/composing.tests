@@ -1,4 +1,4 @@
-import layouts { Layout, Problem, parse, row_major }
+import layouts { Layout, Leaf, Problem, nest, parse, row_major }
 import random
 import ./model { Sample, coordinates_of, counting, is_strided, listed, pick_range }
 
@@ -66,6 +66,21 @@ test "with two outer leaves, a composition is only refused if no layout would do
   }
 }
 
+test "inner layouts with one shape and the same offsets are refused alike" (seed: u32) {
+  var rng = random.new(seed), accepted = 0
+  for _ in 0..100 {
+    outer = draw(edit rng, 2 + rng.below(3), 6, 30)
+    inner = draw(edit rng, 1 + rng.below(2), 12, 2)
+    nested = nest(counting(inner.rank()).map(axis => split(inner.leaves[axis], edit rng)))
+    same = nested.starting_at(inner.start)
+    expect same.shape() == inner.shape() and listed(same) == listed(inner)
+    expect composes(outer, same) == composes(outer, inner)
+    if composes(outer, inner) { accepted += 1 }
+  }
+
+  expect accepted > 5
+}
+
 test "a view of the outer layout's own leaves is never refused" (sample: Sample, picks: [u8; 15]) {
   outer = sample.layout()
   var inner = row_major(outer.flattened().shape())
@@ -114,4 +129,11 @@ fn draw(edit rng: random.Rng, rank: Int, max_size: Int, max_stride: Int) -> Layo
   }
 
   Layout(sizes, strides, start)
+}
+
+// A line with this leaf's steps, as two leaves whose sizes are drawn.
+fn split(leaf: Leaf, edit rng: random.Rng) -> Layout {
+  fast = Int(leaf.size).gcd(1 + rng.below(12))
+  start = max(-leaf.stride, 0) * (leaf.size - 1)
+  Layout([leaf.size / fast, fast], [fast * leaf.stride, leaf.stride], start)
 }
