@@ -4,7 +4,7 @@
 - **Which axis counts fastest?** SPEC.md doesn't say. Here it's the last, as in C, NumPy and most image libraries. CuTe counts the first axis fastest, so its examples carry over with the axes reversed at every level.
 - **Is a reshape free if only a nested axis can express it?** Here it isn't. A free reshape has one stride for each axis that was asked for, so it can be handed to any other array library. Composing with a row-major layout gives the nested view, where there is one.
 - **What if a tile doesn't divide its axis?** It's refused, since rounding up would give offsets outside the layout. Slice off the ragged edge first.
-- **Must a composition succeed whenever some layout would do?** SPEC.md allows a refusal. If the outer layout merges to at most two leaves, a composition is refused only if no layout that keeps or splits the inner leaves would do. With more, two carries can cancel by a coincidence of strides, as when `(5,3,3):(23,10,1)` after `5:4` happens to equal `5:11`. Those are refused too, since finding them in general means a visit to every element.
+- **Must a composition succeed whenever some layout would do?** SPEC.md allows a refusal. If the outer layout merges to at most two leaves, a composition is refused only if no layout that keeps or splits the inner leaves would do, even once they're merged within their axes. With more, two carries can cancel by a coincidence of strides, as when `(5,3,3):(23,10,1)` after `5:4` happens to equal `5:11`. Those are refused too, since finding them in general means a visit to every element.
 
 ## Rules that must always hold
 1. A composed layout gives exactly the offset that applying its two parts in turn would give, or the composition is refused.

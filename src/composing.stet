@@ -2,7 +2,8 @@
 part of layouts
 
 // The layout whose offset at each index is `self.offset(inner.offset(index))`. It has the shape of
-// `inner`, whose leaves are split into nested ones where a single stride won't do.
+// `inner`, whose leaves are split into nested ones where a single stride won't do. If that isn't
+// enough, the leaves inside each axis of `inner` are merged before they're split.
 pub fn Layout.compose(self, inner: Layout) -> Layout fails Problem {
   claim if succeeds {
     result.size == inner.size and result.dimensions() == inner.dimensions()
@@ -33,6 +34,28 @@ pub fn Layout.compose(self, inner: Layout) -> Layout fails Problem {
   if inner.size == 0 { return inner.emptied(@start) }
   if inner.storage_size > @size { fail :out_of_range(inner.storage_size - 1, @size) }
 
+  if @compose_leaves(inner) is some(composed) { return composed }
+
+  // The leaves of `(2,3):(3,1)` can't be cut at every second element, but `6:1` can.
+  @compose_leaves(inner.merged_within_axes()) else fail :not_strided
+}
+
+// Composes by keeping or splitting each of the inner leaves. Returns none if that won't do.
+fn Layout.compose_leaves(self, inner: Layout) -> Layout? {
+  proved require inner.size > 0 and inner.storage_size <= @size
+  claim if result is some(composed) {
+    composed.size == inner.size and composed.dimensions() == inner.dimensions()
+  }
+
+  claim if result is some(composed) {
+    every index in 0..inner.size { composed.position(index) == @position(inner.position(index)) }
+  }
+
+  claim if result is some(composed) {
+    composed.start + lowest(composed.leaves) >= @start + lowest(@leaves)
+      and composed.start + highest(composed.leaves) <= @start + highest(@leaves)
+  }
+
   outer = flat.merged(@leaves)
   var pieces = List<Leaf>(), counts = List<Size>()
   for at, leaf in inner.leaves {
@@ -44,14 +67,14 @@ pub fn Layout.compose(self, inner: Layout) -> Layout fails Problem {
     }
 
     proof ranges.of_one(inner.leaves, at)
-    split = chain.cut(outer, inner.start, leaf) else fail :not_strided
+    split = try chain.cut(outer, inner.start, leaf)
     proof lemmas.joined_agree(inner.leaves[..at], [leaf], pieces, split)
     pieces.extend(split)
     counts.push(split.size)
   }
 
   proof ranges.agreeing_have_one_range(pieces, inner.leaves)
-  both = chain.chain(outer, inner.start, pieces) else fail :not_strided
+  both = try chain.chain(outer, inner.start, pieces)
   proof lemmas.same_sizes_same_elements(both.leaves, pieces)
   composed = derived(@start + both.start, both.leaves, nesting.refined(inner.outlines, counts))
 

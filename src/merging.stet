@@ -13,6 +13,7 @@ pub fn Layout.merged(self) -> Layout {
 // Merges leaves only inside each top-level axis, so that the shape and the coordinates stay.
 pub fn Layout.merged_within_axes(self) -> Layout {
   claim result.has_offsets_of(self) and result.dimensions() == @dimensions()
+  claim result.storage_size == @storage_size
 
   var leaves = List<Leaf>(), outlines = List<Outline>(), first = 0
   spec var done: [Axis] = []
