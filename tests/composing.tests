@@ -95,6 +95,14 @@ test "a view of the outer layout's own leaves is never refused" (sample: Sample,
 
 expect composed("(2,2,2,2,2):(1,3,9,27,81)", "(2,2,2):(-16,4,1)+18") == "(2,2,2):(-1,9,81)+28"
 
+// One inner leaf is cut as often as it has to be.
+expect composed("(2,2,2,2,2):(1,3,9,27,81)", "32:1") == "((2,2,2,2,2)):((1,3,9,27,81))"
+
+test "a line through every element is never refused" (sample: Sample) {
+  outer = sample.layout()
+  expect composes(outer, row_major([outer.size]))
+}
+
 test "huge layouts compose without a visit to their elements" {
   side = 1 << 31
   transposed = Layout([side, side], [1, side])
