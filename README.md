@@ -40,12 +40,12 @@ An axis may be nested. `(2,(3,4)):(100,(1,3))` has the shape `[2, 12]`, and its 
 | Take a view | `slice(axis, from, to, step)`, `select(axis, coordinate)`, `flipped(axis)`, `transposed()`, `permuted(order)`, `starting_at(start)` |
 | Regroup or merge axes | `grouped(from, to)`, `flattened()`, `merged()`, `merged_within_axes()` |
 | Compose | `outer.compose(inner)`, which gives `outer.offset(inner.offset(index))` |
-| Invert | `inverse()` for a layout with no gaps, `index_of(offset)` for one with gaps |
+| Invert | `inverse()` for a layout with no gaps, `index_of(offset)` for one with gaps, if its strides don't cross |
 | Divide into tiles | `tiled(tile_shape)`, `divided(tile)`, `complement(total)` |
 | Repeat | `repeated(pattern)`, `blocked(pattern)`, `interleaved(pattern)` |
 | Reshape and copy | `reshape(shape)`, `runs()`, `gather(storage)` |
 
-A call that's refused fails with a `Problem`, which prints its reason. Only `gather` and a loop over `runs()` take longer for more elements.
+A call that's refused fails with a `Problem`, which prints its reason. Only `gather` and a loop over `runs()` take longer for more elements. `gather` makes room for `size` items however small the storage is, so check the size of a layout that comes from outside.
 
 ## What's proved
 **No call panics, wraps around or loops forever,** short of running out of memory. A layout whose size or storage doesn't fit in an Int is refused.
@@ -57,7 +57,7 @@ These accept just the arguments that make sense:
 - The runs have every element once, in order and at its offset, and none could be longer at either end.
 - `gather` returns each element's item, in the order of their indexes. That's proved for items that are Ints or bytes, and other types go through the same code.
 
-These hold whenever the call isn't refused. That it's refused only when it has to be is only tested.
+These hold whenever the call isn't refused. Which calls are refused is only tested, and a few are refused although an answer exists. NOTES.md lists those.
 - `Layout(sizes, strides, start)` has that shape, and each offset is the start plus the coordinates times the strides. In `row_major(sizes)`, each offset is its index.
 - A composed layout has the inner one's shape. At every index and every coordinate, it has exactly the offset that its two parts give in turn.
 - A reshape that's called free has the shape that was asked for, and every element's offset is what it was. One that needs a copy gives a packed layout of that shape, and all of the runs.
@@ -72,8 +72,8 @@ Each claim is at the top of its function, and proved.stet has those that take se
 `stet add` proves again that nothing panics, which takes about a minute the first time. A user's first release also proves a few of the package's claims again.
 
 ## What's only tested
-The rest is compared with plain lists of offsets on generated layouts, and tried near the limits of an Int:
-- Valid calls in the second list above aren't refused, and a refusal gives the right reason.
+The rest is compared with plain lists of offsets on small generated layouts. Near the limits of an Int, answers are checked, but few refusals are.
+- Valid calls in the second list above aren't refused, apart from those in NOTES.md, and a refusal gives the right reason.
 - A reshape needs a copy only if no strides would do.
 - A complement's places are in rising order, which decides how `divided` numbers its tiles, and `interleaved` its slots.
 - `index_of` is none where no element is, and `is_contiguous` is true wherever it could be.

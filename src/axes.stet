@@ -58,7 +58,8 @@ pub fn Layout.at(self, coordinates: [Int]) -> Int fails Problem {
 }
 
 // The elements along one axis, with every other coordinate at 0. If that axis is nested, the
-// result's axes are its members.
+// result's axes are its members. It has elements, and asks for storage, even if another axis is
+// empty.
 pub fn Layout.axis(self, axis: Int) -> Layout fails Problem {
   claim succeeds == (0 <= axis < @dimensions().size)
   claim if succeeds {

@@ -34,7 +34,8 @@ pub fn Layout.inverse(self) -> Layout fails Problem {
 }
 
 // The index of the element at an offset, or none if no element is there. It's refused unless each
-// stride steps past all that the smaller ones reach, as it does in any slice of a packed array.
+// stride steps past all that the smaller ones reach. That's so in any slice of a packed array whose
+// axes aren't nested, but a slice of a nested axis can be refused.
 pub fn Layout.index_of(self, offset: Int) -> Int? fails Problem {
   claim if succeeds {
     every index in 0..@size {

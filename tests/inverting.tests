@@ -26,13 +26,19 @@ test "an index is found from its offset, or the layout is refused" (sample: Samp
   expect_found(layout)
 }
 
-test "no slice of a packed array is refused" (sample: Sample, step: u8) {
+test "no slice of a packed array with no nesting is refused" (sample: Sample, step: u8) {
   var layout = sample.shuffled()
   for axis, size in layout.shape() {
     layout = layout.slice(axis, size / 3, size, 1 + Int(step >> axis) % 3)
   }
 
   expect_found(layout)
+}
+
+test "a slice of a nested axis is refused if its strides cross" {
+  sliced = row_major([4, 2]).flipped(1).grouped(0, 2).slice(0, 1, 7)
+  expect listed(sliced) == [0, 3, 2, 5, 4, 7]
+  expect sliced.index_of(3) fails :tangled
 }
 
 expect parse("(2,3):(0,1)").index_of(1) fails :tangled

@@ -85,6 +85,9 @@ test "tiles that don't fit are refused" {
   expect matrix.blocked(row_major([2])) fails :wrong_rank(2, 1)
   expect parse("(2,2):(3,1)").interleaved(row_major([2])) fails :not_a_tile
   expect row_major([1 << 32]).repeated(row_major([1 << 32])) fails :too_large
+
+  // These two copies would fit, but the block of 2^63 offsets that they begin to fill wouldn't.
+  expect Layout([2], [1 << 62]).interleaved(row_major([2])) fails :too_large
 }
 
 test "each copy has a slot of its own" (a: Sample, b: Sample) {

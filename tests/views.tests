@@ -21,6 +21,12 @@ test "a nested axis is sliced where its members allow" {
   expect parse("((2,2,2)):((1,3,9))").slice(0, 4, 8) == parse("((2,2)):((3,9))+1")
 }
 
+test "an axis is the same whether or not another is empty" {
+  layout = Layout([each(0, 1), 2, 3], [6, 1, 2]).grouped(1, 3)
+  expect layout.axis(1) == parse("(2,3):(1,2)")
+  expect layout.slice(1, 0, 4) fails :not_strided
+}
+
 test "a slice shows the coordinates that were asked for" (sample: Sample, picks: [u8; 3]) {
   layout = sample.layout()
   for axis, size in layout.shape() {
