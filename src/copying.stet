@@ -69,8 +69,9 @@ pub Runs is Iterator {
 
     var run = Run { offset: @offset, index: @index, size: 0 }
     loop {
-      invariant @source == old @source and run.index == old @index and run.size >= 0
       invariant @index == run.index + run.size < @end and @offset == run.offset + run.size
+
+      // The elements of the rows so far follow one another in storage.
       invariant every index in run.index..@index {
         @source.position(index) == run.offset + index - run.index
       }

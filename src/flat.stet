@@ -100,6 +100,7 @@ pub fn bounds(start: Int, leaves: [Leaf]) -> Bounds? {
     if reach < 0 { low = try low.checked_add(reach) } else { high = try high.checked_add(reach) }
   }
 
+  // No element is beyond the lowest or the highest.
   prove every index: Count { low <= start + travel(leaves, index) <= high } by {
     ranges.travel_is_in_range(leaves, index)
   }

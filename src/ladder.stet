@@ -80,6 +80,8 @@ pub fn of(start: Int, leaves: [Leaf]) -> Ladder {
     if leaf.size > 1 { ladder.add(leaf, weight) }
     proof one_more_rung(before, ladder, start, leaf, leaves[at + 1..])
     proof spans_one_more(before, ladder, start, leaf, leaves[at + 1..])
+
+    // Those two lemmas speak of this leaf and the faster ones, which are all that are done.
     prove [leaf] + leaves[at + 1..] == leaves[at..]
     weight *= leaf.size
   }

@@ -75,7 +75,6 @@ fn read_numbers(edit input: scan.Scanner) -> Numbers fails Problem {
 
     while depth > 0 and input.eat_token(")") {
       invariant nesting.is_unbroken(numbers.marks) and depth == nesting.depth_after(numbers.marks)
-      invariant nesting.leaves_in(numbers.marks) == numbers.values.size
 
       numbers.marks.push(:close)
       depth -= 1

@@ -117,8 +117,9 @@ fn Axis.flip(edit self, start: Int) -> Int {
   var end = start
   spec before = @leaves
   for at in 0..@leaves.size {
-    // The leaves before `at` have been turned, and the others are as they were.
     invariant @leaves.size == before.size and @leaves[at..] == before[at..]
+
+    // The leaves before `at` have been turned.
     invariant mirrors(@leaves[..at], before[..at])
     invariant end == start + lowest(before[..at]) + highest(before[..at])
 
