@@ -1,12 +1,7 @@
 # Notes
 
 ## Open questions
-- **Which axis counts fastest?** SPEC.md doesn't say. Here it's the last, as in C, NumPy and most image libraries. CuTe counts the first axis fastest, so its examples carry over with the axes reversed at every level.
-- **Is a reshape free if only a nested axis can express it?** Here it isn't. A free reshape has one stride for each axis that was asked for, so it can be handed to any other array library. Composing with a row-major layout gives the nested view, where there is one.
-- **What if a tile doesn't divide its axis?** It's refused, since rounding up would give offsets outside the layout. Slice off the ragged edge first.
-- **Must a composition succeed whenever some layout would do?** SPEC.md allows a refusal. If the outer layout merges to at most two leaves, a composition is refused only if no layout that keeps or splits the inner leaves would do, even once they're merged within their axes. With more, two carries can cancel by a coincidence of strides, as when `(5,3,3):(23,10,1)` after `5:4` happens to equal `5:11`. Those are refused too, since finding them in general means a visit to every element. A stride of 0 between two packed leaves is the likeliest cause, as when `(6,2,3):(3,0,1)` after `3:7+4` equals `3:4+1`.
-- **Should `index_of` answer whenever no two elements share an offset?** It refuses a layout whose strides cross, such as `(3,2):(2,3)`, which a slice of a nested axis can be. Answering for all of them would take a search, whose time grows with the number of elements.
-- **Should an empty layout's axes have elements?** Here they do, so that code acts alike on a batch of 0 and a batch of 1. So `row_major([0, 6]).axis(1)` asks for 6 places, though its source needs none, and an uneven slice or tile of a nested axis is refused though it would be empty. The alternative is to refuse that `axis` and accept those slices.
+None.
 
 ## Rules that must always hold
 1. A composed layout gives exactly the offset that applying its two parts in turn would give, or the composition is refused.
@@ -17,8 +12,20 @@
 6. An inverse takes every offset back to the index that it came from.
 7. Slices, transposes and tiles show the elements that were asked for, and tiles leave none out and show none twice.
 8. No call panics or loops forever, short of running out of memory. One that can't be answered fails with a `Problem`.
+9. A refusal never depends on how the outer layout is spelled. Two outer layouts that merge to the same one accept the same inner layouts. That goes for `divided` too, and for each axis that is sliced or tiled.
+10. A composition keeps the inner layout's nesting wherever it can. If keeping or splitting the inner leaves will do, the result is nested as the inner layout is, except that a leaf that was split becomes a group. The inner leaves are merged only if the call would otherwise be refused, as it may be when carries only cancel by coincidence (see below).
+11. Grouping one axis changes nothing. The result equals the layout that it came from.
 
 ## Other rules
+- The last axis counts fastest, as in C and NumPy. CuTe's examples carry over with the axes reversed at every level.
+- A free reshape has one stride for each axis that was asked for. One that only a nested axis could express needs a copy.
+- `tiled` refuses a tile that doesn't divide its axis. Slice off the ragged edge first.
+- A composition whose carries only cancel by coincidence may be refused, as `(6,2,3):(3,0,1)` after `3:7+4` is, though it equals `3:4+1`. That takes an outer layout that merges to three or more leaves.
+- Such a coincidence isn't used to keep the inner leaves either. `(2,2,3):(3,0,1)` after `((3,2)):((2,1))+3` has them merged and split anew, to `((2,3)):((3,1))`, though `((3,2)):((2,1))` has the same offsets.
+- When a composition has to merge the inner leaves, it merges those of every axis.
+- `index_of` may refuse a layout whose strides cross, such as `(3,2):(2,3)`, even if no two elements share an offset.
+- An empty layout's other axes keep their elements, so `row_major([0, 6]).axis(1)` has 6. Its nested axes are refused as any others are, even though the slice or the tile would be empty.
+- `interleaved` may refuse copies whose whole block wouldn't fit in an Int, as with `2:4611686018427387904`, even if those that were asked for would.
 - An inner layout's offsets have to be indexes of the outer one. The outer layout isn't extended past its size.
 - A size may be 0. Such a layout has no elements and needs no storage, but is refused if it would be with each 0 read as 1.
 - `==` compares sizes, strides, start and nesting. Two layouts with the same offsets may differ.
