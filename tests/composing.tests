@@ -1,6 +1,6 @@
 import layouts { Layout, Leaf, Problem, nest, parse, row_major }
 import random
-import ./model { Sample, coordinates_of, counting, is_strided, listed, pick_range }
+import ./model { Sample, coordinates_of, counting, draw, is_strided, listed, pick_range }
 
 fn composed(outer: Str, inner: Str) -> Text { "{parse(outer).compose(parse(inner))}" }
 
@@ -126,17 +126,6 @@ fn composes(outer: Layout, inner: Layout) -> Bool {
   expect listed(both) == listed(inner).map(index => offsets[index])
   expect both.shape() == inner.shape()
   true
-}
-
-fn draw(edit rng: random.Rng, rank: Int, max_size: Int, max_stride: Int) -> Layout {
-  var sizes = List<Int>(), strides = List<Int>(), start = rng.below(2)
-  for at in 0..rank {
-    sizes.push(1 + rng.below(max_size))
-    strides.push(rng.below(2 * max_stride + 1) - max_stride)
-    start += (sizes[at] - 1) * max(-strides[at], 0)
-  }
-
-  Layout(sizes, strides, start)
 }
 
 // A line with this leaf's steps, as two leaves whose sizes are drawn.

@@ -1,5 +1,6 @@
 // Small layouts to test with, and plain lists of offsets to compare them against.
-import layouts { Layout }
+import layouts { Layout, row_major }
+import random
 
 pub type SmallSize = Int where 0 <= it <= 4
 pub type SmallStride = Int where -12 <= it <= 12
@@ -103,4 +104,63 @@ pub fn places_by_search(tile: Layout, total: Int) -> List<Int>? {
   }
 
   places
+}
+
+pub fn draw(edit rng: random.Rng, rank: Int, max_size: Int, max_stride: Int) -> Layout {
+  var sizes = List<Int>(), strides = List<Int>(), start = rng.below(2)
+  for at in 0..rank {
+    sizes.push(1 + rng.below(max_size))
+    strides.push(rng.below(2 * max_stride + 1) - max_stride)
+    start += (sizes[at] - 1) * max(-strides[at], 0)
+  }
+
+  Layout(sizes, strides, start)
+}
+
+// The same offsets, with the leaves split at random, some of size 1 put in, and any nesting.
+pub fn respelled(layout: Layout, edit rng: random.Rng) -> Layout {
+  var sizes = List<Int>(), strides = List<Int>()
+  for leaf in layout.leaves {
+    for piece in row_major(draw_factors(leaf.size, edit rng)).leaves {
+      sizes.push(piece.size)
+      strides.push(if piece.size == 1 { rng.below(19) - 9 } else { piece.stride * leaf.stride })
+    }
+  }
+
+  regrouped(Layout(sizes, strides, layout.start), edit rng)
+}
+
+// A tile whose copies fill `total` offsets, with its leaves in any order and any nesting.
+pub fn draw_tile(total: Int, edit rng: random.Rng) -> Layout {
+  var leaves = copy row_major(draw_factors(total, edit rng)).leaves
+  rng.shuffle(edit leaves)
+  leaves.truncate(1 + rng.below(leaves.size))
+  regrouped(Layout(leaves.map(leaf => Int(leaf.size)), leaves.map(leaf => leaf.stride)), edit rng)
+}
+
+pub fn draw_divisor(number: Int, edit rng: random.Rng) -> Int {
+  divisors = counting(number + 1).filter(n => n > 0 and number % n == 0)
+  divisors[rng.below(divisors.size)]
+}
+
+// One to four sizes that multiply to a positive number. Any of them may be 1.
+fn draw_factors(number: Int, edit rng: random.Rng) -> List<Int> {
+  var factors: List<Int> = [number]
+  for _ in 0..rng.below(4) {
+    at = rng.below(factors.size)
+    factor = draw_divisor(factors[at], edit rng)
+    factors[at] /= factor
+    factors.insert(at, factor)
+  }
+
+  factors
+}
+
+fn regrouped(take layout: Layout, edit rng: random.Rng) -> Layout {
+  for _ in 0..rng.below(3) {
+    from = rng.below(layout.rank() + 1)
+    layout = layout.grouped(from, from + rng.below(layout.rank() - from + 1))
+  }
+
+  layout
 }
