@@ -53,7 +53,7 @@ A call that's refused fails with a `Problem`, which prints its reason. Only `gat
 These accept just the arguments that make sense:
 - `offset` takes the indexes below `size`, and `at` the coordinates inside `shape()`. The two agree, with the last axis fastest. Every offset is at least 0 and below `storage_size`, which is no larger than it need be.
 - `select`, `flipped`, `transposed` and `permuted` have the shape that they should, and the right element at every coordinate.
-- Merging, grouping and flattening change neither the number of elements nor the offset at any index. `merged_within_axes` keeps the shape too.
+- Merging, grouping and flattening change neither the number of elements nor the offset at any index. `merged_within_axes` keeps the shape too. Grouping one axis gives a layout that equals the one that it came from.
 - The runs have every element once, in order and at its offset, and none could be longer at either end.
 - `gather` returns each element's item, in the order of their indexes. That's proved for items that are Ints or bytes, and other types go through the same code.
 

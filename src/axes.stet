@@ -91,10 +91,12 @@ pub fn nest(parts: [Layout]) -> Layout fails Problem {
   nested
 }
 
-// Nests the axes in `from..to` inside a single axis. No offset changes.
+// Nests the axes in `from..to` inside a single axis. No offset changes, and grouping one axis
+// changes nothing at all.
 pub fn Layout.grouped(self, from: Int, to: Int) -> Layout fails Problem {
   claim succeeds == (0 <= from <= to <= @dimensions().size)
   claim if succeeds { result.has_offsets_of(self) }
+  claim if succeeds and to == from + 1 { result == self }
 
   check_range(from, to, @rank())
   inside = nesting.group(@outlines[from..to])

@@ -38,6 +38,7 @@ pub fn unnested(rank: Size) -> List<Outline> {
 // Makes one axis of several. A lone axis needs no brackets.
 pub fn group(axes: [Outline]) -> Outline {
   claim result.leaf_count == leaf_total(axes)
+  claim if axes.size == 1 { result == axes[0] }
 
   if axes is [only] { only } else { bracketed(axes) }
 }

@@ -1,4 +1,4 @@
-import layouts { Layout, nest, row_major }
+import layouts { Layout, nest, parse, row_major }
 import ./model { Sample, coordinates_of, listed }
 
 test "a nested axis takes one coordinate" {
@@ -16,6 +16,16 @@ test "axes nest inside nested axes" {
   expect layout.shape() == [24, 5]
   expect layout.axis(0).shape() == [2, 12]
   expect layout.axis(0).axis(1) == Layout([3, 4], [20, 5])
+}
+
+expect parse("(2,3):(3,1)").grouped(0, 1) == parse("(2,3):(3,1)")
+expect parse("(2,(3,4)):(100,(1,3))").grouped(1, 2) == parse("(2,(3,4)):(100,(1,3))")
+
+test "grouping one axis changes nothing" (a: Sample, b: Sample) {
+  // A sample is nested by `grouped` itself, so `nest` adds depth that doesn't depend on it.
+  for layout in [a.layout(), nest([a.layout(), nest([b.layout(), a.layout()])])] {
+    for axis in 0..layout.rank() { expect layout.grouped(axis, axis + 1) == layout }
+  }
 }
 
 test "coordinates give the same offsets as indexes" (sample: Sample) {
