@@ -74,11 +74,13 @@ Each claim is at the top of its function, and proved.stet has those that take se
 ## What's only tested
 The rest is compared with plain lists of offsets on small generated layouts. Near the limits of an Int, answers are checked, but few refusals are.
 - Valid calls in the second list above aren't refused, apart from those in NOTES.md, and a refusal gives the right reason.
+- Outer layouts that merge to the same one compose and divide alike, with the same answer or the same refusal. Axes that merge to the same one are sliced and tiled alike.
+- A composition is nested as its inner layout is, with a group for each leaf that had to be split. The inner leaves are merged only if the call would otherwise be refused.
 - A reshape needs a copy only if no strides would do.
 - A complement's places are in rising order, which decides how `divided` numbers its tiles, and `interleaved` its slots.
 - `index_of` is none where no element is, and `is_contiguous` is true wherever it could be.
 - Merging joins all the leaves that it can.
-- The strides of `column_major`, the shapes of `grouped` and `axis`, and how each result is nested below its top-level axes.
+- The strides of `column_major`, the shapes of `grouped` and `axis`, and how the other results are nested below their top-level axes.
 - `parse` reads what it's given, and a printed layout reads back the same.
 
 Two scripts add the package to a new project. slow/adding.sh checks that nothing is warned of, and releases the example above. slow/strict_user.sh releases a program that says `must not panic` and calls every function. The gate doesn't run them, and a user's release can fail where the gate passes, so run both after a change to `gather`, a claim or a proof.
