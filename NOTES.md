@@ -15,6 +15,9 @@ None.
 9. A refusal never depends on how the outer layout is spelled. Two outer layouts that merge to the same one accept the same inner layouts. That goes for `divided` too, and for each axis that is sliced or tiled.
 10. A composition keeps the inner layout's nesting wherever it can. If keeping or splitting the inner leaves will do, the result is nested as the inner layout is, except that a leaf that was split becomes a group. The inner leaves are merged only if the call would otherwise be refused, as it may be when carries only cancel by coincidence (see below).
 11. Grouping one axis changes nothing. The result equals the layout that it came from.
+12. After a copy between layouts, each element of the destination's box holds the item that its source element held beforehand. No other item has changed, and a refused copy changes nothing.
+13. The moves carry every element of the box once, last axis fastest, and none could be longer.
+14. No offset is written twice. A destination that isn't safe to write to is refused, whatever the box, even an empty one.
 
 ## Other rules
 - The last axis counts fastest, as in C and NumPy. CuTe's examples carry over with the axes reversed at every level.
@@ -34,3 +37,9 @@ None.
 - A slice or a tile of a nested axis is a composition, and can be refused like one.
 - A tile for `divided`, `complement` or `interleaved` has to have an element at offset 0, and its largest stride times that leaf's size has to fit in an Int.
 - Runs go upward through storage, so a flipped row is copied an element at a time.
+- Moves go upward too, in both storages, so even a copy between two rows that are flipped alike has a move for each element.
+- A whole copy needs two layouts of one shape, however each is nested. Equally many elements aren't enough.
+- A box has to lie inside both layouts, even if it's empty, so a corner may be at an axis's end but not past it. Nothing is clamped, and no box is refused because of nesting.
+- A copy refuses a storage that's shorter than its layout asks for, even if the box wouldn't reach that far.
+- The layouts that are safe to write to are just those that `index_of` accepts. Any layout may be a source.
+- Moves are worked out one at a time. Their time goes by the number of moves, not of elements, and memory grows with neither.
