@@ -46,15 +46,8 @@ pub fn Layout.index_of(self, offset: Int) -> Int? fails Problem {
   if @size == 0 { return none }
 
   ladder = ladders.of(@start, @leaves)
-  var reach = 0
   spec rungs = ladder.rungs
-  for at, rung in ladder.rungs {
-    invariant reach == height(rungs[..at])
-    invariant every lower in 0..at { height(rungs[..lower]) < rungs[lower].stride }
-
-    if rung.stride <= reach { fail :tangled }
-    reach += (rung.size - 1) * rung.stride
-  }
+  if ladders.is_tangled(ladder.rungs) { fail :tangled }
 
   prove every each in 0..@size { @position(each) >= ladder.offset } by {
     ladders.stays_below_the_top(rungs, each)
@@ -92,6 +85,12 @@ pub fn Layout.index_of(self, offset: Int) -> Int? fails Problem {
   }
 
   if rest == 0 { index } else { none }
+}
+
+// Whether a copy may write to this layout. That's so if it's empty, or if each stride steps past
+// all that the smaller ones reach, so these are just the layouts that `index_of` accepts.
+pub fn Layout.is_safe_to_write(self) -> Bool {
+  @size == 0 or not ladders.is_tangled(ladders.of(@start, @leaves).rungs)
 }
 
 // Where to put copies of this layout so that they use each offset from 0 to `total - 1` exactly

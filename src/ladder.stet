@@ -92,6 +92,23 @@ pub fn of(start: Int, leaves: [Leaf]) -> Ladder {
   ladder
 }
 
+// Whether some stride doesn't step past all that the rungs below it reach.
+pub fn is_tangled(rungs: [Rung]) -> Bool {
+  proved require height(rungs) <= Int.max_value()
+  claim result == any at in 0..rungs.size { rungs[at].stride <= height(rungs[..at]) }
+
+  var reach = 0
+  for at, rung in rungs {
+    invariant reach == height(rungs[..at])
+    invariant every lower in 0..at { height(rungs[..lower]) < rungs[lower].stride }
+
+    if rung.stride <= reach { return true }
+    reach += (rung.size - 1) * rung.stride
+  }
+
+  false
+}
+
 // Adds a leaf whose steps each add `weight` to the index.
 fn Ladder.add(edit self, leaf: Leaf, weight: Int) {
   proved require leaf.size > 1 and 0 <= @index < weight and leaf.size * weight <= Int.max_value()
