@@ -14,6 +14,7 @@ part src/coordinates
 part src/copying
 part src/inverting
 part src/merging
+part src/moving
 part src/notation
 part src/rearranging
 part src/reshaping
@@ -31,11 +32,13 @@ import ./src/nesting { Mark, Outline, leaf_total }
 import ./src/odometer { Wheel }
 import ./src/problem
 import ./src/ranges { capacity, fits, highest, is_within, lowest }
+import ./src/window as windows { Span, Walk, Window }
 
 pub type Count = flat.Count
 
 pub type Leaf = flat.Leaf
 pub type Problem = problem.Problem
+pub type Side = problem.Side
 
 pub type Layout {
   // The offset of the element at index 0.

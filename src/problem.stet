@@ -1,5 +1,8 @@
 // Why a call was refused.
 
+// One of the two layouts of a copy.
+pub type Side = source | destination
+
 pub type Problem =
   | negative_size(size: Int)
   | negative_offset(offset: Int)
@@ -18,6 +21,8 @@ pub type Problem =
   | not_a_tile
   | does_not_divide(tile: Int, size: Int)
   | different_size(expected: Int, given: Int)
+  | box_outside(side: Side, axis: Int, corner: Int, length: Int, size: Int)
+  | unsafe_destination
 
 Problem is Shown {
   fn text(self) -> Text {
@@ -39,6 +44,9 @@ Problem is Shown {
       :not_a_tile => "copies of the layout can't fill storage from 0 without gaps or overlaps"
       :does_not_divide(tile, size) => "a tile that spans {tile} doesn't divide {size}"
       :different_size(expected, given) => "expected a shape of {expected} elements, but got {given}"
+      :box_outside(side, axis, corner, length, size) =>
+        "the box takes {length} from {corner} on axis {axis}, where the {side.name} has 0..{size}"
+      :unsafe_destination => "the destination's axes overlap or cross in storage"
     }
   }
 }

@@ -10,3 +10,6 @@ test message {
   :different_size(24, 25)     => "expected a shape of 24 elements, but got 25"
   :bad_notation(5, "a colon") => "expected a colon at byte 5"
 }
+
+expect message(:box_outside(:source, 1, 2, 3, 4))
+  == "the box takes 3 from 2 on axis 1, where the source has 0..4"

@@ -1,0 +1,86 @@
+// Boxes to copy, and their moves as a loop over the coordinates would find them.
+import layouts { CopyBox, Layout, Move, nest, row_major }
+import random
+import ./model { coordinates_of, counting, listed }
+
+pub const blocks = "((2,2),(2,2)):((8,2),(4,1))"
+
+pub data Paste { source: Layout, destination: Layout, box: CopyBox }
+
+// Each element's offset in the source and in the destination, last axis fastest.
+pub fn Paste.pairs(self) -> List<(Int, Int)> {
+  from = listed_box(@source, @box.from, @box.shape)
+  to = listed_box(@destination, @box.to, @box.shape)
+  counting(from.size).map(index => (from[index], to[index]))
+}
+
+pub fn Paste.wanted_moves(self) -> List<Move> {
+  var moves = List<Move>()
+  for (from, to) in @pairs() {
+    if edit moves.last() is some(move)
+        and move.from + move.size == from
+        and move.to + move.size == to {
+      move.size += 1
+    } else {
+      moves.push(Move { from, to, size: 1 })
+    }
+  }
+
+  moves
+}
+
+fn listed_box(layout: Layout, corner: [Int], shape: [Int]) -> List<Int> {
+  offsets = listed(layout)
+  sizes = layout.shape()
+  coordinates_of(shape).map(point => {
+    var index = 0
+    for axis, size in sizes { index = index * size + corner[axis] + point[axis] }
+    offsets[index]
+  })
+}
+
+// A box that lies inside two layouts, of which the destination is safe to write to.
+pub fn draw_paste(edit rng: random.Rng) -> Paste {
+  rank = rng.below(4)
+  source = draw_source(rank, edit rng)
+  destination = draw_destination(rank, edit rng)
+  var box = CopyBox { from: [], to: [], shape: [] }
+  for axis in 0..rank {
+    (a, b) = (source.shape()[axis], destination.shape()[axis])
+    most = min(a, b)
+    size = if rng.below(30) == 0 { 0 } else { most - rng.below(2) * rng.below(most) }
+    box.from.push(rng.below(a - size + 1))
+    box.to.push(rng.below(b - size + 1))
+    box.shape.push(size)
+  }
+
+  Paste { source, destination, box }
+}
+
+// Small strides make elements touch where their leaves don't merge.
+fn draw_source(rank: Int, edit rng: random.Rng) -> Layout {
+  if rng.below(2) == 0 { return draw_destination(rank, edit rng) }
+  nest(List.filled_by(rank, _ => model.draw(edit rng, rng.below(4), 3, 4)))
+}
+
+// Most leaves are packed in order, and a few are swapped, padded or flipped.
+fn draw_destination(rank: Int, edit rng: random.Rng) -> Layout {
+  counts = List.filled_by(rank, _ => rng.below(4))
+  sizes = List.filled_by(counts.sum(), _ => 1 + rng.below(3))
+  var order = counting(sizes.size).reversed()
+  for at in 1..sizes.size {
+    if rng.below(4) == 0 { order.swap(at, rng.below(at)) }
+  }
+
+  var strides = List.filled(sizes.size, 0), start = rng.below(3), reach = 0
+  for at in order {
+    stride = reach + 1 + rng.below(6) / 5
+    strides[at] = if rng.below(6) == 0 { -stride } else { stride }
+    if strides[at] < 0 { start += (sizes[at] - 1) * stride }
+    reach += (sizes[at] - 1) * stride
+  }
+
+  var layout = Layout(sizes, strides, start)
+  for axis, count in counts { layout = layout.grouped(axis, axis + count) }
+  layout
+}
