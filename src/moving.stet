@@ -12,6 +12,11 @@ pub data Move { from: Int, to: Int, size: Int }
 // The moves of a copy, in the order of the box's elements. Each is worked out when it's asked for.
 pub type Moves { source: Walk, destination: Walk }
 
+// The longest moves that copy each element to the same coordinates in a layout of the same shape.
+pub fn Layout.moves_to(self, destination: Layout) -> Moves fails Problem {
+  @box_moves_to(destination, @whole_box(destination))
+}
+
 // The longest moves that copy a box of this layout into another. A box may begin and end anywhere
 // in a nested axis, but has to lie inside both layouts.
 pub fn Layout.box_moves_to(self, destination: Layout, box: CopyBox) -> Moves fails Problem {
@@ -43,6 +48,13 @@ pub Moves is Iterator {
       }
     }
   }
+}
+
+fn Layout.whole_box(self, destination: Layout) -> CopyBox fails Problem {
+  shape = @shape()
+  if destination.shape() != shape { fail :different_shape(shape, destination.shape()) }
+  origin = List.filled(shape.size, 0)
+  CopyBox { from: origin, to: origin, shape }
 }
 
 fn Layout.check_box(self, side: Side, corner: [Int], shape: [Int]) fails Problem {

@@ -21,6 +21,7 @@ pub type Problem =
   | not_a_tile
   | does_not_divide(tile: Int, size: Int)
   | different_size(expected: Int, given: Int)
+  | different_shape(source: List<Int>, destination: List<Int>)
   | box_outside(side: Side, axis: Int, corner: Int, length: Int, size: Int)
   | unsafe_destination
 
@@ -44,6 +45,8 @@ Problem is Shown {
       :not_a_tile => "copies of the layout can't fill storage from 0 without gaps or overlaps"
       :does_not_divide(tile, size) => "a tile that spans {tile} doesn't divide {size}"
       :different_size(expected, given) => "expected a shape of {expected} elements, but got {given}"
+      :different_shape(source, destination) =>
+        "the source's shape is {source}, but the destination's is {destination}"
       :box_outside(side, axis, corner, length, size) =>
         "the box takes {length} from {corner} on axis {axis}, where the {side.name} has 0..{size}"
       :unsafe_destination => "the destination's axes overlap or cross in storage"

@@ -13,3 +13,6 @@ test message {
 
 expect message(:box_outside(:source, 1, 2, 3, 4))
   == "the box takes 3 from 2 on axis 1, where the source has 0..4"
+
+expect message(:different_shape([2, 3], [3, 2]))
+  == "the source's shape is [2, 3], but the destination's is [3, 2]"

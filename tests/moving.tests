@@ -1,12 +1,56 @@
-import layouts { CopyBox, Layout, Move, Moves, parse, row_major }
+import layouts { CopyBox, Layout, Move, Moves, nest, parse, row_major }
 import random
-import ./boxes { blocks, draw_paste }
+import ./boxes { Paste, blocks, draw_paste }
+import ./model { Sample, respelled }
 
 fn moves(source: Str, from: [Int], destination: Str, to: [Int], shape: [Int]) -> Moves {
   parse(source).box_moves_to(parse(destination), CopyBox { from, to, shape })
 }
 
 fn triple(move: Move) -> (Int, Int, Int) { (move.from, move.to, move.size) }
+
+fn whole(source: Str, destination: Str) -> List<(Int, Int, Int)> {
+  parse(source).moves_to(parse(destination)).map(triple)
+}
+
+expect whole("(2,4):(6,1)+7", "(2,4):(5,1)+1") == [(7, 1, 4), (13, 6, 4)]
+
+expect whole("(4,4):(4,1)", blocks)
+  == [(0, 0, 2), (2, 4, 2), (4, 2, 2), (6, 6, 4), (10, 12, 2), (12, 10, 2), (14, 14, 2)]
+
+expect whole("(2,3):(0,-1)+2", "(2,3):(1,2)")
+  == [(2, 0, 1), (1, 2, 1), (0, 4, 1), (2, 1, 1), (1, 3, 1), (0, 5, 1)]
+
+expect whole("():()+2", "():()+1") == [(2, 1, 1)]
+expect whole("(0,3):(1,1)", "(0,3):(0,0)") == []
+
+test "a whole copy needs one shape, and a safe destination" {
+  expect whole("(2,3):(3,1)", "(3,2):(2,1)") fails :different_shape([2, 3], [3, 2])
+  expect whole("(2,3):(3,1)", "(2,4):(4,1)") fails :different_shape([2, 3], [2, 4])
+  expect whole("(2,3):(3,1)", "((2,3)):((3,1))") fails :different_shape([2, 3], [6])
+  expect whole("(0,3):(3,1)", "(0,2):(2,1)") fails :different_shape([0, 3], [0, 2])
+  expect whole("(2,3):(3,1)", "(2,3):(2,1)") fails :unsafe_destination
+}
+
+test "a whole copy into a row-major layout has the source's runs" (sample: Sample) {
+  for layout in [sample.layout(), sample.shuffled()] {
+    expect layout.moves_to(row_major(layout.shape())).list()
+      == layout.runs().map(run => Move { from: run.offset, to: run.index, size: run.size })
+  }
+}
+
+test "a whole copy goes by coordinates, however each side is nested" (sample: Sample, seed: u32) {
+  var rng = random.new(seed)
+  source = sample.layout()
+  if source.size == 0 { return }
+
+  shape = source.shape()
+  packed = layouts.column_major(shape)
+  destination = nest(List.filled_by(shape.size, axis => respelled(packed.axis(axis), edit rng)))
+  origin = List.filled(shape.size, 0)
+  paste = Paste { source, destination, box: CopyBox { from: origin, to: origin, shape } }
+  expect source.moves_to(destination).list() == paste.wanted_moves()
+}
 
 test "a box may begin and end inside a block" {
   expect moves(blocks, [1, 0], "(3,4):(4,1)", [0, 1], [3, 3]).map(triple)
