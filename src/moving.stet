@@ -50,6 +50,39 @@ pub Moves is Iterator {
   }
 }
 
+// Copies each element from `storage` to the same coordinates of a layout of the same shape, whose
+// storage is `into`.
+pub fn Layout.copy_to<T: Copy>(self, destination: Layout, storage: [T], edit into: [T])
+    fails Problem {
+  from storage
+
+  @copy_box_to(destination, @whole_box(destination), storage, edit into)
+}
+
+// Copies a box from this layout's `storage` to another layout, whose storage is `into`. A copy
+// that's refused changes nothing.
+pub fn Layout.copy_box_to<T: Copy>(
+  self,
+  destination: Layout,
+  box: CopyBox,
+  storage: [T],
+  edit into: [T],
+) fails Problem {
+  // Items may borrow, as a Str does.
+  from storage
+
+  moves = @box_moves_to(destination, box)
+  @check_storage(:source, storage.size)
+  destination.check_storage(:destination, into.size)
+  for move in moves {
+    for step in 0..move.size { into[move.to + step] = storage[move.from + step] }
+  }
+}
+
+fn Layout.check_storage(self, side: Side, size: Int) fails Problem {
+  if size < @storage_size { fail :short_storage(side, @storage_size, size) }
+}
+
 fn Layout.whole_box(self, destination: Layout) -> CopyBox fails Problem {
   shape = @shape()
   if destination.shape() != shape { fail :different_shape(shape, destination.shape()) }

@@ -24,6 +24,7 @@ pub type Problem =
   | different_shape(source: List<Int>, destination: List<Int>)
   | box_outside(side: Side, axis: Int, corner: Int, length: Int, size: Int)
   | unsafe_destination
+  | short_storage(side: Side, needed: Int, given: Int)
 
 Problem is Shown {
   fn text(self) -> Text {
@@ -50,6 +51,8 @@ Problem is Shown {
       :box_outside(side, axis, corner, length, size) =>
         "the box takes {length} from {corner} on axis {axis}, where the {side.name} has 0..{size}"
       :unsafe_destination => "the destination's axes overlap or cross in storage"
+      :short_storage(side, needed, given) =>
+        "the {side.name} needs storage for {needed} items, but got {given}"
     }
   }
 }

@@ -16,3 +16,6 @@ expect message(:box_outside(:source, 1, 2, 3, 4))
 
 expect message(:different_shape([2, 3], [3, 2]))
   == "the source's shape is [2, 3], but the destination's is [3, 2]"
+
+expect message(:short_storage(:destination, 6, 5))
+  == "the destination needs storage for 6 items, but got 5"
