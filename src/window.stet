@@ -16,6 +16,10 @@ pub type Walk {
   pub readonly index: Count = 0,
   pub readonly offset: Int = 0,
   pub readonly left: Count = 0,
+  // The row after those. Up to `strip_end`, each row is `stride` past the one before.
+  row: Count = 0,
+  strip_end: Count = 0,
+  stride: Int,
 }
 
 // The leaves are merged, so that a strip is as long as it can be.
@@ -72,10 +76,15 @@ fn Window.offset_of_row(self, row: Int) -> Int {
   offset
 }
 
+fn Window.strip_size(self, row: Int) -> Int {
+  if @spans.last() is some(last) { last.strip_size(row % last.size) } else { 1 }
+}
+
 // Begins at the window's first element.
 pub fn Walk.new(take window: Window) -> Walk {
-  var walk = Walk { window }
-  if walk.window.size > 0 { walk.find_piece() }
+  stride = if window.spans.last() is some(last) { last.fastest().stride } else { 0 }
+  var walk = Walk { window, stride }
+  if walk.window.size > 0 { walk.next_piece() }
   walk
 }
 
@@ -84,16 +93,21 @@ pub fn Walk.skip(edit self, count: Count) {
   @index += count
   @offset += count
   @left -= count
-  if @left == 0 and @index < @window.size { @find_piece() }
+  if @left == 0 and @index < @window.size { @next_piece() }
 }
 
 // A *piece* is a row, or the rest of a strip whose rows follow one another. The last span has a gap
-// somewhere, or it would be part of the row, so no more than four pieces in a row can touch.
-fn Walk.find_piece(edit self) {
-  row = @index / @window.row_size
-  @offset = @window.offset_of_row(row)
-  @left = @window.row_size
-  if @window.spans.last() is some(last) and last.fastest().stride == @window.row_size {
-    @left *= last.strip_size(row % last.size)
-  }
+// somewhere, or it would be part of the row, so no more than four pieces can touch.
+fn Walk.next_piece(edit self) {
+  if @row < @strip_end { @offset = @offset - @window.row_size + @stride } else { @find_strip() }
+
+  rows = if @stride == @window.row_size { @strip_end - @row } else { 1 }
+  @row += rows
+  @left = rows * @window.row_size
+}
+
+// Only a strip's first row takes divisions to find.
+fn Walk.find_strip(edit self) {
+  @offset = @window.offset_of_row(@row)
+  @strip_end = @row + @window.strip_size(@row)
 }
