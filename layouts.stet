@@ -9,6 +9,7 @@ must not panic
 must terminate
 
 part src/axes
+part src/box_proofs
 part src/composing
 part src/coordinates
 part src/copying

@@ -1,5 +1,5 @@
 // Rules that take several calls, proved of the calls that a user would make. Nothing calls these.
-import ./layouts { Layout, Run, index_at, is_inside }
+import ./layouts { CopyBox, Layout, Move, Moves, Run, index_at, is_inside, point_in }
 
 // At any coordinates, a composition gives the offset that its two parts give in turn.
 pub fn composes_exactly(outer: Layout, inner: Layout, point: [Int]) -> Bool {
@@ -55,3 +55,72 @@ pub spec fn end_of(runs: [Run]) -> Int {
   last = runs.last() else return 0
   last.index + last.size
 }
+
+// After a copy, the element at the destination's corner plus some coordinates holds the item that
+// was at the source's corner plus those coordinates.
+pub fn item_after_copy(
+  source: Layout,
+  destination: Layout,
+  box: CopyBox,
+  storage: [Int],
+  edit into: [Int],
+  point: [Int],
+) -> Int fails layouts.Problem {
+  require box.from.size == point.size and box.to.size == point.size
+  proved require is_inside(point, box.shape)
+  claim if succeeds {
+    source.has_point(moved(box.from, point))
+      and result == storage[source.position_at(moved(box.from, point))]
+  }
+
+  source.copy_box_to(destination, box, storage, edit into)
+  proof layouts.box_has_every_point(box.from, box.shape, point)
+  proof layouts.box_has_every_point(box.to, box.shape, point)
+  prove point_in(box.from, box.shape, index_at(point, box.shape)) == moved(box.from, point)
+  prove point_in(box.to, box.shape, index_at(point, box.shape)) == moved(box.to, point)
+  into[destination.at(List.filled_by(point.size, axis => box.to[axis] + point[axis]))]
+}
+
+pub spec fn moved(corner: [Int], point: [Int]) -> [Int] {
+  require corner.size == point.size
+
+  range_list(0, point.size).map(axis => corner[axis] + point[axis])
+}
+
+// After a whole copy, both layouts show the same item at any coordinates.
+pub fn copies_exactly(
+  source: Layout,
+  destination: Layout,
+  storage: [Int],
+  edit into: [Int],
+  point: [Int],
+) -> Bool {
+  claim result
+
+  source.copy_to(destination, storage, edit into) catch _ { return true }
+  from = source.at(point) catch _ { return true }
+  (into[destination.at(point)] == storage[from]) catch _ { false }
+}
+
+// A loop over the moves meets every element once and in order. Each move is as long as it can be,
+// and the next begins where it ends.
+pub fn all_moves(moves: Moves) -> List<Move> {
+  proved require moves.done() == 0
+  claim are_first_moves(result, moves, moves.total())
+
+  var list = List<Move>()
+  for move in copy moves {
+    invariant _rest.are_like(moves) and are_first_moves(list, moves, _rest.done())
+
+    list.push(move)
+  }
+
+  list
+}
+
+pub spec fn are_first_moves(list: [Move], moves: Moves, end: Int) -> Bool {
+  end == carried(list)
+    and every at in 0..list.size { moves.has_move(carried(list[..at]), list[at]) }
+}
+
+pub spec fn carried(list: [Move]) -> Int { list.sum(move => move.size) }

@@ -14,7 +14,7 @@ cd "$scratch/user"
 cat > src/main.stet <<'END'
 must not panic
 
-import local/layouts { Layout, column_major, nest, parse, row_major }
+import local/layouts { CopyBox, Layout, column_major, nest, parse, row_major }
 
 data Pixel { red: u8, green: u8 }
 
@@ -34,6 +34,15 @@ fn main() {
   Console.print("{a.reshape([16]) is :free(_)}")
   Console.print("{b.gather(List.filled(4, Pixel { red: 1, green: 2 }))}")
   for run in a.runs() { Console.print("{run}") }
+
+  box = CopyBox { from: [0, 0], to: [1, 2], shape: [2, 2] }
+  for move in b.moves_to(b.transposed()) { Console.print("{move}") }
+  for move in b.box_moves_to(a, box) { Console.print("{move}") }
+  var canvas = List.filled(16, Pixel { red: 0, green: 0 })
+  b.copy_box_to(a, box, List.filled(4, Pixel { red: 1, green: 2 }), edit canvas)
+  var words: List<Str> = ["", "", "", ""]
+  b.copy_to(b.transposed(), "a b c d".words().list(), edit words)
+  Console.print("{a.is_safe_to_write()} {canvas} {words}")
 }
 END
 

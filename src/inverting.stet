@@ -37,6 +37,7 @@ pub fn Layout.inverse(self) -> Layout fails Problem {
 // stride steps past all that the smaller ones reach. That's so in any slice of a packed array whose
 // axes aren't nested, but a slice of a nested axis can be refused.
 pub fn Layout.index_of(self, offset: Int) -> Int? fails Problem {
+  claim succeeds == @is_safe_to_write()
   claim if succeeds {
     every index in 0..@size {
       if @position(index) == offset { result == index }
@@ -90,7 +91,30 @@ pub fn Layout.index_of(self, offset: Int) -> Int? fails Problem {
 // Whether a copy may write to this layout. That's so if it's empty, or if each stride steps past
 // all that the smaller ones reach, so these are just the layouts that `index_of` accepts.
 pub fn Layout.is_safe_to_write(self) -> Bool {
-  @size == 0 or not ladders.is_tangled(ladders.of(@start, @leaves).rungs)
+  claim if result { @never_overlaps() }
+
+  if @size == 0 { return true }
+
+  ladder = ladders.of(@start, @leaves)
+  if ladders.is_tangled(ladder.rungs) { return false }
+  prove every a in 0..@size {
+    every b in 0..@size {
+      if @position(a) == @position(b) { a == b }
+    }
+  } by {
+    ladders.one_way_up(ladder.rungs, a, b)
+  }
+
+  true
+}
+
+// Whether no two elements share an offset.
+pub spec fn Layout.never_overlaps(self) -> Bool {
+  every a in 0..@size {
+    every b in 0..@size {
+      if @position(a) == @position(b) { a == b }
+    }
+  }
 }
 
 // Where to put copies of this layout so that they use each offset from 0 to `total - 1` exactly

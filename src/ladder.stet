@@ -237,6 +237,19 @@ pub proof fn steps_are_found(rungs: [Rung], at: Int, index: Int) {
   stays_below_the_top(rungs[..at], index)
 }
 
+// On rungs that aren't tangled, two elements at one height took the same steps.
+pub proof fn one_way_up(rungs: [Rung], a: Int, b: Int) {
+  require a >= 0, b >= 0, every at in 0..rungs.size { height(rungs[..at]) < rungs[at].stride }
+  claim if climbed(rungs, a) == climbed(rungs, b) { counted(rungs, a) == counted(rungs, b) }
+
+  if rungs.size > 0 {
+    last = rungs.size - 1
+    one_way_up(rungs[..last], a, b)
+    steps_are_found(rungs, last, a)
+    steps_are_found(rungs, last, b)
+  }
+}
+
 pub proof fn stays_below_the_top(rungs: [Rung], index: Int) {
   require index >= 0
   claim 0 <= climbed(rungs, index) <= height(rungs)

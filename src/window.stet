@@ -1,49 +1,144 @@
 // The offsets of a box in one layout, and a walk over them that takes neighbors together.
 //
 // A range of a nested axis may have no sizes and strides of its own, so a box isn't a layout.
-import ./flat { Count, Leaf }
+import ./flat { Count, Leaf, agree, elements, travel }
+import ./lemmas
+import ./ranges { capacity, highest, is_within, lowest }
 
 // `size` coordinates along one axis, beginning at `from`. A *step* counts from there.
-pub data Span { leaves: List<Leaf>, from: Count, size: Count }
+pub type Span {
+  pub readonly leaves: List<Leaf>,
+  pub readonly from: Count,
+  pub readonly size: Count,
+}
+  claim @leaves.size > 0 and @size > 0 and @from + @size <= elements(@leaves)
+  claim capacity(@leaves) <= Int.max_value() and ranges.span(@leaves) < Int.max_value()
 
 // A box's elements, as rows of `row_size` that are next to each other in storage. The spans go from
 // row to row, and the last counts fastest.
 pub type Window { start: Int, spans: List<Span>, row_size: Count, pub readonly size: Count }
+  claim @row_size > 0 and (@size == 0 or @size == combinations(@spans) * @row_size)
+  claim @start + least(@spans) >= 0 and @start + most(@spans) + @row_size <= Int.max_value()
 
 // A place in a window. The `left` elements from `index` on are next to each other, from `offset`.
 pub type Walk {
   pub readonly window: Window,
   pub readonly index: Count = 0,
-  pub readonly offset: Int = 0,
+  pub readonly offset: Count = 0,
   pub readonly left: Count = 0,
   // The row after those. Up to `strip_end`, each row is `stride` past the one before.
   row: Count = 0,
   strip_end: Count = 0,
   stride: Int,
 }
+  claim @index + @left <= @window.size and @offset + @left <= Int.max_value()
+  claim every index in @index..@index + @left {
+    @window.position(index) == @offset + index - @index
+  }
+  claim @index + @left == @row * @window.row_size and @stride == @window.row_stride()
+  claim if @row < @strip_end {
+    @row > 0
+      and @window.has_strip(@row - 1, @strip_end)
+      and @offset + @left == @window.row_start(@row - 1) + @window.row_size
+  }
+
+// How far a step is from the axis's first element.
+pub spec fn Span.at(self, step: Int) -> Int { travel(@leaves, @from + step) }
+
+// How many elements these spans have.
+pub spec fn combinations(spans: [Span]) -> Int {
+  claim result >= 1
+
+  last = spans.last() else return 1
+  combinations(spans[..spans.size - 1]) * last.size
+}
+
+// How far the element at an index is from the layout's first one.
+pub spec fn reached(spans: [Span], index: Int) -> Int {
+  last = spans.last() else return 0
+  reached(spans[..spans.size - 1], index / last.size) + last.at(index % last.size)
+}
+
+// The least and the most that can be.
+pub spec fn least(spans: [Span]) -> Int {
+  claim result <= 0
+
+  spans.sum(span => lowest(span.leaves))
+}
+
+pub spec fn most(spans: [Span]) -> Int {
+  claim result >= 0
+
+  spans.sum(span => highest(span.leaves))
+}
+
+// The offset of the box's element at an index.
+pub spec fn Window.position(self, index: Int) -> Int {
+  @row_start(index / @row_size) + index % @row_size
+}
+
+spec fn Window.row_start(self, row: Int) -> Int { @start + reached(@spans, row) }
+
+// Whether each of the rows in `first..end` is the same stride past the one before.
+spec fn Window.has_strip(self, first: Int, end: Int) -> Bool {
+  0 <= first < end <= combinations(@spans) and every row in first..end {
+    @row_start(row) == @row_start(first) + (row - first) * @row_stride()
+  }
+}
+
+// Whether some elements are `left`, unless the walk has ended.
+pub spec fn Walk.is_ready(self) -> Bool { @left > 0 or @index == @window.size }
 
 // The leaves are merged, so that a strip is as long as it can be.
 pub fn Span.new(leaves: [Leaf], from: Count, size: Count) -> Span {
+  proved require size > 0 and from + size <= elements(leaves)
+  proved require capacity(leaves) <= Int.max_value() and ranges.span(leaves) < Int.max_value()
+  claim result.from == from and result.size == size
+  claim agree(result.leaves, leaves) and is_within(0, result.leaves, leaves)
+
   Span { leaves: flat.at_least_one(flat.merged(leaves)), from, size }
 }
 
-fn Span.distance(self, step: Int) -> Int { flat.distance(@leaves, @from + step) }
+fn Span.distance(self, step: Int) -> Int {
+  proved require 0 <= step < @size
+  claim result == @at(step) and lowest(@leaves) <= result <= highest(@leaves)
+
+  proof ranges.travel_is_in_range(@leaves, @from + step)
+  flat.distance(@leaves, @from + step)
+}
 
 fn Span.fastest(self) -> Leaf { @leaves[@leaves.size - 1] }
 
 // A *strip* is the steps from this one on that only the fastest leaf tells apart.
 fn Span.strip_size(self, step: Int) -> Int {
+  proved require 0 <= step < @size
+  claim 1 <= result <= @size - step
+  claim every later in step..step + result {
+    @at(later) == @at(step) + (later - step) * @fastest().stride
+  } by {
+    stays_on_the_last_leaf(@leaves, @from + step, later - step)
+  }
+
   min(@size - step, @fastest().size - (@from + step) % @fastest().size)
 }
 
 // Whether each step is `stride` past the one before. Strips that don't merge can still line up, as
 // the middle two of 0, 2, 3, 5 do for a stride of 1. But three never do, so the loop is short.
 fn Span.steps_by(self, stride: Int) -> Bool {
+  claim if result {
+    every step in 0..@size { @at(step) == @at(0) + step * stride }
+  }
+
   var step = 0
   loop {
+    invariant 0 <= step < @size
+    invariant every earlier in 0..=step { @at(earlier) == @at(0) + earlier * stride }
+    decreases @size - step
+
     count = @strip_size(step)
     if count > 1 and @fastest().stride != stride { return false }
     step += count
+    prove every earlier in 0..step { @at(earlier) == @at(0) + earlier * stride }
     if step == @size { return true }
     if @distance(step) - @distance(step - 1) != stride { return false }
   }
@@ -51,11 +146,31 @@ fn Span.steps_by(self, stride: Int) -> Bool {
 
 // Makes the rows as long as they can be, by taking in each last span whose rows follow one another.
 pub fn Window.new(start: Int, take spans: List<Span>) -> Window {
+  proved require combinations(spans) <= Int.max_value()
+  proved require start + least(spans) >= 0 and start + most(spans) < Int.max_value()
+  claim result.size == combinations(old spans)
+  claim every index: Count { result.position(index) == start + reached(old spans, index) }
+
+  spec all = spans
   var size = 1
-  for span in spans { size *= span.size }
+  for at, span in spans {
+    invariant size == combinations(spans[..at])
+
+    proof first_combinations(spans, at + 1)
+    size *= span.size
+  }
 
   var first = start, row_size = 1
   while spans.last() is some(last) and last.steps_by(row_size) {
+    invariant row_size > 0 and size == combinations(spans) * row_size
+    invariant first + least(spans) >= 0 and first + most(spans) + row_size <= Int.max_value()
+    invariant every index: Count {
+      start + reached(all, index) == first + reached(spans, index / row_size) + index % row_size
+    }
+
+    decreases spans.size
+
+    proof joins_the_row(spans, row_size)
     first += last.distance(0)
     row_size *= last.size
     _ = spans.pop()
@@ -64,11 +179,20 @@ pub fn Window.new(start: Int, take spans: List<Span>) -> Window {
   Window { start: first, spans, row_size, size }
 }
 
-pub fn empty() -> Window { Window { start: 0, spans: [], row_size: 1, size: 0 } }
+pub fn empty() -> Window {
+  claim result.size == 0
 
-fn Window.offset_of_row(self, row: Int) -> Int {
+  Window { start: 0, spans: [], row_size: 1, size: 0 }
+}
+
+fn Window.offset_of_row(self, row: Count) -> Int {
+  claim result == @row_start(row)
+
   var rest = row, offset = @start
-  for span in reverse @spans {
+  for at, span in reverse @spans {
+    invariant rest >= 0 and @row_start(row) == offset + reached(@spans[..at], rest)
+    invariant offset + least(@spans[..at]) >= 0 and offset + most(@spans[..at]) < Int.max_value()
+
     offset += span.distance(rest % span.size)
     rest /= span.size
   }
@@ -76,13 +200,32 @@ fn Window.offset_of_row(self, row: Int) -> Int {
   offset
 }
 
-fn Window.strip_size(self, row: Int) -> Int {
-  if @spans.last() is some(last) { last.strip_size(row % last.size) } else { 1 }
+fn Window.row_stride(self) -> Int {
+  if @spans.last() is some(last) { last.fastest().stride } else { 0 }
+}
+
+fn Window.strip_size(self, row: Count) -> Int {
+  proved require row < combinations(@spans)
+  claim @has_strip(row, row + result)
+
+  last = @spans.last() else return 1
+  count = last.strip_size(row % last.size)
+  prove row / last.size < combinations(@spans[..@spans.size - 1])
+  prove row + count <= combinations(@spans)
+  prove every later in row..row + count {
+    @row_start(later) == @row_start(row) + (later - row) * @row_stride()
+  } by {
+    lemmas.takes_apart(row / last.size, last.size, row % last.size + later - row)
+  }
+
+  count
 }
 
 // Begins at the window's first element.
 pub fn Walk.new(take window: Window) -> Walk {
-  stride = if window.spans.last() is some(last) { last.fastest().stride } else { 0 }
+  claim result.window == old window and result.index == 0 and result.is_ready()
+
+  stride = window.row_stride()
   var walk = Walk { window, stride }
   if walk.window.size > 0 { walk.next_piece() }
   walk
@@ -90,6 +233,9 @@ pub fn Walk.new(take window: Window) -> Walk {
 
 // Passes some of the elements that are `left`.
 pub fn Walk.skip(edit self, count: Count) {
+  proved require count <= @left
+  claim @window == old @window and @index == old @index + count and @is_ready()
+
   @index += count
   @offset += count
   @left -= count
@@ -99,15 +245,101 @@ pub fn Walk.skip(edit self, count: Count) {
 // A *piece* is a row, or the rest of a strip whose rows follow one another. The last span has a gap
 // somewhere, or it would be part of the row, so no more than four pieces can touch.
 fn Walk.next_piece(edit self) {
-  if @row < @strip_end { @offset = @offset - @window.row_size + @stride } else { @find_strip() }
+  proved require @left == 0 and @index < @window.size
+  claim @window == old @window and @index == old @index and @left > 0
+
+  prove @row < combinations(@window.spans)
+  proof row_is_in_range(@window.spans, @row)
+
+  // Only a strip's first row takes divisions to find.
+  if @row < @strip_end {
+    prove @window.row_start(@row) == @window.row_start(@row - 1) + @stride
+    @offset = @offset - @window.row_size + @stride
+    proof rest_of_strip(@window, @row - 1, @row, @strip_end)
+  } else {
+    @offset = @window.offset_of_row(@row)
+    @strip_end = @row + @window.strip_size(@row)
+  }
 
   rows = if @stride == @window.row_size { @strip_end - @row } else { 1 }
+  proof is_a_piece(@window, @row, @strip_end, rows)
   @row += rows
   @left = rows * @window.row_size
 }
 
-// Only a strip's first row takes divisions to find.
-fn Walk.find_strip(edit self) {
-  @offset = @window.offset_of_row(@row)
-  @strip_end = @row + @window.strip_size(@row)
+proof fn rest_of_strip(window: Window, first: Int, later: Int, end: Int) {
+  require window.has_strip(first, end), first <= later < end
+  claim window.has_strip(later, end)
+}
+
+proof fn is_a_piece(window: Window, row: Int, end: Int, rows: Int) {
+  require window.size > 0, window.has_strip(row, end)
+  require rows == if window.row_stride() == window.row_size { end - row } else { 1 }
+
+  spec first = row * window.row_size
+  spec size = rows * window.row_size
+
+  claim size > 0 and first + size <= window.size
+  claim window.row_start(row) + size == window.row_start(row + rows - 1) + window.row_size
+  claim window.row_start(row) + size <= Int.max_value()
+  claim every index in first..first + size {
+    window.position(index) == window.row_start(row) + index - first
+  } by {
+    prove row <= index / window.row_size < row + rows
+  }
+
+  row_is_in_range(window.spans, row + rows - 1)
+}
+
+proof fn stays_on_the_last_leaf(leaves: [Leaf], index: Int, steps: Int) {
+  require leaves.size > 0, index >= 0, steps >= 0
+
+  spec last = leaves[leaves.size - 1]
+
+  require last.size > 0, index % last.size + steps < last.size
+
+  claim travel(leaves, index + steps) == travel(leaves, index) + steps * last.stride
+
+  lemmas.takes_apart(index / last.size, last.size, index % last.size + steps)
+}
+
+// A last span that steps from each row to the end of it only makes the rows longer.
+proof fn joins_the_row(spans: [Span], row_size: Int) {
+  require spans.size > 0, row_size > 0
+
+  spec last = spans[spans.size - 1]
+  spec rest = spans[..spans.size - 1]
+  spec longer = row_size * last.size
+
+  require every step in 0..last.size { last.at(step) == last.at(0) + step * row_size }
+
+  claim combinations(spans) * row_size == combinations(rest) * longer
+  claim 0 < longer <= combinations(spans) * row_size
+  claim last.at(0) + longer <= highest(last.leaves) + row_size
+  claim every index: Count {
+    reached(spans, index / row_size) + index % row_size
+      == last.at(0) + reached(rest, index / longer) + index % longer
+  } by {
+    lemmas.divide_twice(index, row_size, last.size)
+  }
+
+  prove last.at(last.size - 1) == last.at(0) + (last.size - 1) * row_size
+  ranges.travel_is_in_range(last.leaves, last.from + last.size - 1)
+}
+
+proof fn row_is_in_range(spans: [Span], row: Int) {
+  require row >= 0
+  claim least(spans) <= reached(spans, row) <= most(spans)
+
+  if spans.last() is some(last) {
+    row_is_in_range(spans[..spans.size - 1], row / last.size)
+    ranges.travel_is_in_range(last.leaves, last.from + row % last.size)
+  }
+}
+
+proof fn first_combinations(spans: [Span], end: Int) {
+  require 0 <= end <= spans.size
+  claim combinations(spans[..end]) <= combinations(spans)
+
+  if end < spans.size { first_combinations(spans[..spans.size - 1], end) }
 }
