@@ -44,7 +44,6 @@ pub proof fn box_has_every_point(corner: [Int], shape: [Int], point: [Int]) {
   if shape.size > 0 {
     last = shape.size - 1
     box_has_every_point(corner[..last], shape[..last], point[..last])
-    lemmas.takes_apart(index_at(point[..last], shape[..last]), shape[last], point[last])
   }
 }
 
@@ -58,7 +57,6 @@ pub proof fn box_has_no_other_point(corner: [Int], shape: [Int], index: Int) {
 
   if shape.size > 0 {
     last = shape.size - 1
-    prove shape[last] > 0
     box_has_no_other_point(corner[..last], shape[..last], index / shape[last])
   }
 }
@@ -109,12 +107,9 @@ proof fn spans_fit(spans: [Span], axes: [Axis], corner: [Int], shape: [Int]) {
 
   if axes.size > 0 {
     last = axes.size - 1
-    prove are_spans_of(spans[..last], axes[..last], corner[..last], shape[..last])
-    prove leaves_of(axes) == leaves_of(axes[..last]) + axes[last].leaves
     prove 0 < shape[last] <= elements(axes[last].leaves)
     spans_fit(spans[..last], axes[..last], corner[..last], shape[..last])
     lemmas.elements_of_joined(leaves_of(axes[..last]), axes[last].leaves)
-    ranges.of_joined(leaves_of(axes[..last]), axes[last].leaves)
   }
 }
 
@@ -180,9 +175,6 @@ proof fn whole_box_keeps_indexes(origin: [Int], shape: [Int], index: Int) {
 
   if shape.size > 0 {
     last = shape.size - 1
-    prove shape[last] > 0
     whole_box_keeps_indexes(origin[..last], shape[..last], index / shape[last])
-    prove point_in(origin, shape, index)[..last]
-      == point_in(origin[..last], shape[..last], index / shape[last])
   }
 }

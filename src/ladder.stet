@@ -98,10 +98,7 @@ pub fn is_tangled(rungs: [Rung]) -> Bool {
   claim result == any at in 0..rungs.size { rungs[at].stride <= height(rungs[..at]) }
 
   var reach = 0
-  for at, rung in rungs {
-    invariant reach == height(rungs[..at])
-    invariant every lower in 0..at { height(rungs[..lower]) < rungs[lower].stride }
-
+  for rung in rungs {
     if rung.stride <= reach { return true }
     reach += (rung.size - 1) * rung.stride
   }

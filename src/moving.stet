@@ -117,7 +117,6 @@ pub Moves is Iterator {
     var move = Move { from: @source.offset, to: @destination.offset, size: 0 }
     spec before = self
     loop {
-      invariant @are_like(before) and @source.is_ready() and @destination.is_ready()
       invariant @source.index == @destination.index and move.size >= 0
       invariant @done() == before.done() + move.size < @total()
       invariant move.from >= 0 and @source.offset == move.from + move.size
@@ -310,8 +309,6 @@ fn Layout.check_box(self, side: Side, corner: [Int], shape: [Int]) fails Problem
   check_rank(corner.size, @rank())
   check_rank(shape.size, @rank())
   for axis, size in @shape() {
-    invariant box_is_inside(corner[..axis], shape[..axis], @dimensions()[..axis])
-
     if shape[axis] < 0 { fail :negative_size(shape[axis]) }
     if not (0 <= corner[axis] <= size - shape[axis]) {
       fail :box_outside(side, axis, corner[axis], shape[axis], size)

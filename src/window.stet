@@ -115,8 +115,6 @@ fn Span.strip_size(self, step: Int) -> Int {
   claim 1 <= result <= @size - step
   claim every later in step..step + result {
     @at(later) == @at(step) + (later - step) * @fastest().stride
-  } by {
-    stays_on_the_last_leaf(@leaves, @from + step, later - step)
   }
 
   min(@size - step, @fastest().size - (@from + step) % @fastest().size)
@@ -131,14 +129,12 @@ fn Span.steps_by(self, stride: Int) -> Bool {
 
   var step = 0
   loop {
-    invariant 0 <= step < @size
     invariant every earlier in 0..=step { @at(earlier) == @at(0) + earlier * stride }
     decreases @size - step
 
     count = @strip_size(step)
     if count > 1 and @fastest().stride != stride { return false }
     step += count
-    prove every earlier in 0..step { @at(earlier) == @at(0) + earlier * stride }
     if step == @size { return true }
     if @distance(step) - @distance(step - 1) != stride { return false }
   }
@@ -211,7 +207,6 @@ fn Window.strip_size(self, row: Count) -> Int {
   last = @spans.last() else return 1
   count = last.strip_size(row % last.size)
   prove row / last.size < combinations(@spans[..@spans.size - 1])
-  prove row + count <= combinations(@spans)
   prove every later in row..row + count {
     @row_start(later) == @row_start(row) + (later - row) * @row_stride()
   } by {
@@ -284,23 +279,9 @@ proof fn is_a_piece(window: Window, row: Int, end: Int, rows: Int) {
   claim window.row_start(row) + size <= Int.max_value()
   claim every index in first..first + size {
     window.position(index) == window.row_start(row) + index - first
-  } by {
-    prove row <= index / window.row_size < row + rows
   }
 
   row_is_in_range(window.spans, row + rows - 1)
-}
-
-proof fn stays_on_the_last_leaf(leaves: [Leaf], index: Int, steps: Int) {
-  require leaves.size > 0, index >= 0, steps >= 0
-
-  spec last = leaves[leaves.size - 1]
-
-  require last.size > 0, index % last.size + steps < last.size
-
-  claim travel(leaves, index + steps) == travel(leaves, index) + steps * last.stride
-
-  lemmas.takes_apart(index / last.size, last.size, index % last.size + steps)
 }
 
 // A last span that steps from each row to the end of it only makes the rows longer.
@@ -320,10 +301,10 @@ proof fn joins_the_row(spans: [Span], row_size: Int) {
     reached(spans, index / row_size) + index % row_size
       == last.at(0) + reached(rest, index / longer) + index % longer
   } by {
+    // A place in the longer row is a step of the span, and then a place in the shorter row.
     lemmas.divide_twice(index, row_size, last.size)
   }
 
-  prove last.at(last.size - 1) == last.at(0) + (last.size - 1) * row_size
   ranges.travel_is_in_range(last.leaves, last.from + last.size - 1)
 }
 
