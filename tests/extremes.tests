@@ -1,5 +1,5 @@
 // Layouts that are too large to list. A call may refuse them, but mustn't panic or wrap around.
-import layouts { Layout, nest, parse }
+import layouts { CopyBox, Layout, nest, parse }
 import random
 
 const numbers = [0, 1, 1, 2, 2, 3, 4, 6, 1 << 30, 1 << 31, 3 << 30, 1 << 32, 1 << 61, 1 << 62]
@@ -13,6 +13,58 @@ test "huge layouts give exact answers or are refused" (seed: u32) {
   }
 
   expect accepted > 10
+}
+
+test "the first moves of a huge box are exact, and as long as they can be" (seed: u32) {
+  var rng = random.new(seed), accepted = 0
+  for _ in 0..200 {
+    (a, b) = (draw(edit rng), draw(edit rng))
+    if not b.is_safe_to_write() { continue }
+    check_moves(if a.rank() == b.rank() { a } else { b }, b, edit rng)
+    accepted += 1
+  }
+
+  expect accepted > 10
+}
+
+fn check_moves(source: Layout, destination: Layout, edit rng: random.Rng) {
+  var box = CopyBox { from: [], to: [], shape: [] }
+  for axis in 0..source.rank() {
+    (a, b) = (source.shape()[axis], destination.shape()[axis])
+    size = min(min(a, b), number(edit rng))
+    box.from.push(min(a - size, number(edit rng)))
+    box.to.push(min(b - size, number(edit rng)))
+    box.shape.push(size)
+  }
+
+  total = layouts.row_major(box.shape).size
+  var moves = source.box_moves_to(destination, box), done = 0
+  for _ in 0..5 {
+    move = moves.next() else {
+      expect done == total
+      return
+    }
+
+    for step in [0, move.size - 1, rng.below(move.size)] {
+      expect offsets_at(source, destination, box, done + step) == (move.from + step, move.to + step)
+    }
+
+    done += move.size
+    expect done == total
+      or offsets_at(source, destination, box, done) != (move.from + move.size, move.to + move.size)
+  }
+}
+
+// Where the element at an index of the box comes from, and where it goes.
+fn offsets_at(source: Layout, destination: Layout, box: CopyBox, index: Int) -> (Int, Int) {
+  var from = copy box.from, to = copy box.to, rest = index
+  for axis, size in reverse box.shape {
+    from[axis] += rest % size
+    to[axis] += rest % size
+    rest /= size
+  }
+
+  (source.at(from), destination.at(to))
 }
 
 fn check_composition(outer: Layout, inner: Layout, edit rng: random.Rng) -> Bool {
