@@ -1,6 +1,6 @@
 # layouts
 
-A Stet package for strided layouts: nested sizes and strides that map coordinates to offsets in flat storage. Layouts are values that you can slice, transpose, compose, invert, merge, tile and repeat, without touching any data. A reshape tells you whether it needs a copy, and gives you the longest runs for making one.
+A Stet package for strided layouts: nested sizes and strides that map coordinates to offsets in flat storage. Layouts are values that you can slice, transpose, compose, invert, merge, tile and repeat, without touching any data. A reshape tells you whether it needs a copy, and gives you the longest runs for making one. You can also copy a whole layout, or any box of it, into another.
 
 Add it to a project with `stet add PATH/TO/THIS/FOLDER local/layouts`. demo/main.stet is a longer tour.
 
@@ -24,6 +24,15 @@ fn main() {
       Console.print("{run.size} from {run.offset} to {run.index}")
     }
   }
+
+  // Paste the crop into a canvas, and then its first two columns at the top right.
+  letters = "abcdefghijklmnopqrstuvwx".bytes
+  canvas = layouts.row_major([3, 6])
+  var dots = List.filled(canvas.storage_size, u8('.'))
+  crop.copy_to(canvas.slice(0, 1, 3).slice(1, 0, 4), letters, edit dots)
+  box = layouts.CopyBox { from: [0, 0], to: [0, 4], shape: [2, 2] }
+  crop.copy_box_to(canvas, box, letters, edit dots)
+  Console.print(dots.utf8_lossy())  // ....hihijknonopq..
 }
 ```
 
@@ -44,8 +53,17 @@ An axis may be nested. `(2,(3,4)):(100,(1,3))` has the shape `[2, 12]`, and its 
 | Divide into tiles | `tiled(tile_shape)`, `divided(tile)`, `complement(total)` |
 | Repeat | `repeated(pattern)`, `blocked(pattern)`, `interleaved(pattern)` |
 | Reshape and copy | `reshape(shape)`, `runs()`, `gather(storage)` |
+| Copy into another layout | `copy_to(destination, storage, edit into)`, `copy_box_to(destination, box, storage, edit into)`, `is_safe_to_write()` |
+| Get that copy's moves, with no storage | `moves_to(destination)`, `box_moves_to(destination, box)` |
 
-A call that's refused fails with a `Problem`, which prints its reason. Only `gather` and a loop over `runs()` take longer for more elements. `gather` makes room for `size` items however small the storage is, so check the size of a layout that comes from outside.
+A call that's refused fails with a `Problem`, which prints its reason. Only `gather`, a copy and a loop over runs or moves take longer for more elements. `gather` makes room for `size` items however small the storage is, so check the size of a layout that comes from outside.
+
+## Copying between layouts
+A whole copy takes two layouts of one shape, however each is nested. A `CopyBox` has a corner in the source (`from`), one in the destination (`to`) and a `shape`. It has to lie inside both layouts, and may begin and end anywhere in a nested axis. Each storage has to be as long as its layout asks for, even if the box is small.
+
+A `Move` is `size` items, from the offset `from` to the offset `to`. Moves come one at a time, last axis fastest, and each is as long as it can be. Their time goes by the number of moves, not of elements.
+
+Any layout may be a source, so a stride of 0 repeats a row or fills a box. A destination has to be *safe to write to*, even for an empty box: it's empty, or each stride steps past all that the smaller ones reach, ignoring signs and leaves of size 1. **That turns away a few layouts whose strides cross without overlapping,** such as `(3,2):(2,3)`, and some slices of nested axes.
 
 ## What's proved
 **No call panics, wraps around or loops forever,** short of running out of memory. A layout whose size or storage doesn't fit in an Int is refused.
@@ -56,6 +74,9 @@ These accept just the arguments that make sense:
 - Merging, grouping and flattening change neither the number of elements nor the offset at any index. `merged_within_axes` keeps the shape too. Grouping one axis gives a layout that equals the one that it came from.
 - The runs have every element once, in order and at its offset, and none could be longer at either end.
 - `gather` returns each element's item, in the order of their indexes. That's proved for items that are Ints or bytes, and other types go through the same code.
+- The moves and the copy accept just a box that lies inside both layouts, or for a whole copy two layouts of one shape, and a destination for which `is_safe_to_write` is true. The copy also needs both storages to be long enough.
+- The moves carry every element of the box once and in order, from its offset in the source to its offset in the destination. None could be longer, and no offset is written twice.
+- After a copy, each element of the destination's box holds its source element's item. No other item has changed, and a refused copy changes nothing. That's proved for items that are Ints, and other types go through the same code.
 
 These hold whenever the call isn't refused. Which calls are refused is only tested, and a few are refused although an answer exists. NOTES.md lists those.
 - `Layout(sizes, strides, start)` has that shape, and each offset is the start plus the coordinates times the strides. In `row_major(sizes)`, each offset is its index.
@@ -66,6 +87,7 @@ These hold whenever the call isn't refused. Which calls are refused is only test
 - `interleaved` puts a whole copy in each slot that the pattern picks, and different slots never overlap.
 - An inverse takes every offset back to its index, and `index_of` finds the index of any offset that an element has.
 - If `is_contiguous` is true, the offsets count up by one.
+- If `is_safe_to_write` is true, no two elements share an offset. It's true of just the layouts that `index_of` accepts.
 
 Each claim is at the top of its function, and proved.stet has those that take several calls. They speak of `position`, `position_at` and `dimensions`, which `offset`, `at` and `shape` are proved to return.
 
@@ -79,8 +101,10 @@ The rest is compared with plain lists of offsets on small generated layouts. Nea
 - A reshape needs a copy only if no strides would do.
 - A complement's places are in rising order, which decides how `divided` numbers its tiles, and `interleaved` its slots.
 - `index_of` is none where no element is, and `is_contiguous` is true wherever it could be.
+- `is_safe_to_write` is true just where each stride steps past the smaller ones, or the layout is empty.
+- The time for moves goes by their number, and a whole copy into a row-major layout has the source's runs.
 - Merging joins all the leaves that it can.
 - The strides of `column_major`, the shapes of `grouped` and `axis`, and how the other results are nested below their top-level axes.
 - `parse` reads what it's given, and a printed layout reads back the same.
 
-Two scripts add the package to a new project. slow/adding.sh checks that nothing is warned of, and releases the example above. slow/strict_user.sh releases a program that says `must not panic` and calls every function. The gate doesn't run them, and a user's release can fail where the gate passes, so run both after a change to `gather`, a claim or a proof.
+Two scripts add the package to a new project. slow/adding.sh checks that nothing is warned of, and releases the example above. slow/strict_user.sh releases a program that says `must not panic` and calls every function. The gate doesn't run them, and a user's release can fail where the gate passes, so run both after a change to `gather`, the copy, a claim or a proof.

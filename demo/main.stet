@@ -1,5 +1,5 @@
 // A tour of the package, on a picture whose pixels are letters.
-import layouts { Layout, row_major }
+import layouts { CopyBox, Layout, row_major }
 
 const pixels = "abcdefghijklmnopqrstuvwx"
 
@@ -18,14 +18,27 @@ fn main() {
   blocks = row_major([2, 2]).blocked(row_major([2, 3]))
   show("The same storage, read as blocks", blocks)
 
+  // A box needn't line up with the blocks.
+  paste(picture, blocks, CopyBox { from: [1, 1], to: [2, 1], shape: [2, 4] })
+
   reshape(crop, [2, 2, 2])
   reshape(crop, [8])
 }
 
-fn show(title: Str, view: Layout) {
+fn show(title: Str, view: Layout, storage: [u8] = pixels.bytes) {
   Console.print("{title}: {view}")
   for row in 0..view.shape()[0] {
-    Console.print("  {view.select(0, row).gather(pixels.bytes).utf8_lossy()}")
+    Console.print("  {view.select(0, row).gather(storage).utf8_lossy()}")
+  }
+}
+
+fn paste(source: Layout, destination: Layout, box: CopyBox) {
+  var canvas = List.filled(destination.storage_size, u8('.'))
+  source.copy_box_to(destination, box, pixels.bytes, edit canvas)
+  show("The crop, pasted into empty blocks", destination, canvas)
+  Console.print("That took these moves:")
+  for move in source.box_moves_to(destination, box) {
+    Console.print("  {move.size} from offset {move.from} to {move.to}")
   }
 }
 

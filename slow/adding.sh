@@ -29,5 +29,6 @@ diff - ../printed <<'END'
 (2,2):(1,6)+7
 4 from 7 to 0
 4 from 13 to 4
+....hihijknonopq..
 ["a", "c", "b", "d"] [0.5, 2.5, 1.5, 3.5]
 END
