@@ -136,3 +136,13 @@ test "a long move comes at once, however its layouts are nested" {
   expect moves(flipped, [0, 4], "({long},8):(8,1)", [0, 0], [long, 8]).map(triple)
     == [(0, 0, 8 * long)]
 }
+
+test "long moves come at once on either side of a gap in an axis" {
+  long = 1 << 40
+  width = each(1, 4)
+  half = long * width
+  halves = "((2,{long}),{width}):(({2 * half},{width}),1)"
+  packed = "({2 * long},{width}):({width},1)"
+  expect whole(halves, packed) == [(0, 0, half), (2 * half, half, half)]
+  expect whole(packed, halves) == [(0, 0, half), (half, 2 * half, half)]
+}
