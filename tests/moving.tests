@@ -143,6 +143,13 @@ test "long moves come at once on either side of a gap in an axis" {
   half = long * width
   halves = "((2,{long}),{width}):(({2 * half},{width}),1)"
   packed = "({2 * long},{width}):({width},1)"
-  expect whole(halves, packed) == [(0, 0, half), (2 * half, half, half)]
-  expect whole(packed, halves) == [(0, 0, half), (half, 2 * half, half)]
+  expect first_three(halves, packed) == [(0, 0, half), (2 * half, half, half)]
+  expect first_three(packed, halves) == [(0, 0, half), (half, 2 * half, half)]
+}
+
+// A thorough run also tries damaged texts, and such a layout can have trillions of moves.
+fn first_three(source: Str, destination: Str) -> List<(Int, Int, Int)> {
+  var rest = parse(source).moves_to(parse(destination)), found = List<(Int, Int, Int)>()
+  while found.size < 3 and rest.next() is some(move) { found.push(triple(move)) }
+  found
 }
