@@ -15,9 +15,11 @@ None.
 9. A refusal never depends on how the outer layout is spelled. Two outer layouts that merge to the same one accept the same inner layouts. That goes for `divided` too, and for each axis that is sliced or tiled.
 10. A composition keeps the inner layout's nesting wherever it can. If keeping or splitting the inner leaves will do, the result is nested as the inner layout is, except that a leaf that was split becomes a group. The inner leaves are merged only if the call would otherwise be refused, as it may be when carries only cancel by coincidence (see below).
 11. Grouping one axis changes nothing. The result equals the layout that it came from.
-12. After a copy between layouts, each element of the destination's box holds the item that its source element held beforehand. No other item has changed, and a refused copy changes nothing.
+12. After a copy, between layouts or within one, each element of the destination's box holds the item that its source element held beforehand. That's so even where the two boxes overlap. No other item has changed, and a refused copy changes nothing.
 13. The moves carry every element of the box once, last axis fastest, and none could be longer.
 14. No offset is written twice. A destination that isn't safe to write to is refused, whatever the box, even an empty one.
+15. A copy within one storage accepts just what the box copy accepts with that layout and storage on both sides.
+16. Its time goes by the box, however large the storage is, and its memory grows with neither.
 
 ## Other rules
 - The last axis counts fastest, as in C and NumPy. CuTe's examples carry over with the axes reversed at every level.
@@ -43,3 +45,4 @@ None.
 - A copy refuses a storage that's shorter than its layout asks for, even if the box wouldn't reach that far.
 - The layouts that are safe to write to are just those that `index_of` accepts. Any layout may be a source.
 - Moves are worked out one at a time. Their time goes by the number of moves, not of elements, and memory grows with neither.
+- A copy within one storage is refused with the same `Problem` as the box copy would be, so a storage that's too short is called the source's.
