@@ -256,13 +256,7 @@ fn Move.apply<T: Copy>(self, storage: [T], edit into: [T]) fails Problem {
     }
   }
 
-  // The claims show that neither of these fails in a copy. As in `gather`, they're here because a
-  // user's release checks this function again for its own T, and would be rejected over a guard.
-  if not (@from >= 0 and 0 <= @size <= storage.size - @from) {
-    fail :out_of_range(@from, storage.size)
-  }
-
-  if not (@to >= 0 and @size <= into.size - @to) { fail :out_of_range(@to, into.size) }
+  @check_ends(storage.size, into.size)
   spec before = into
   for step in 0..@size {
     invariant into.size == before.size and every offset in 0..into.size {
@@ -273,6 +267,18 @@ fn Move.apply<T: Copy>(self, storage: [T], edit into: [T]) fails Problem {
     }
 
     into[@to + step] = storage[@from + step]
+  }
+}
+
+// The claims show that this never fails in a copy. As in `gather`, it's there because a user's
+// release checks a generic function again for its own T, and would be rejected over a guard.
+fn Move.check_ends(self, source_size: Size, destination_size: Size) fails Problem {
+  if not (@from >= 0 and 0 <= @size <= source_size - @from) {
+    fail :out_of_range(@from, source_size)
+  }
+
+  if not (@to >= 0 and @size <= destination_size - @to) {
+    fail :out_of_range(@to, destination_size)
   }
 }
 

@@ -44,8 +44,18 @@ pub fn draw_paste(edit rng: random.Rng) -> Paste {
   rank = rng.below(4)
   source = draw_source(rank, edit rng)
   destination = draw_destination(rank, edit rng)
+  draw_box(source, destination, edit rng)
+}
+
+// A box that goes to another place in one layout. The two places often overlap.
+pub fn draw_shift(edit rng: random.Rng) -> Paste {
+  layout = draw_destination(rng.below(4), edit rng)
+  draw_box(layout, layout, edit rng)
+}
+
+fn draw_box(source: Layout, destination: Layout, edit rng: random.Rng) -> Paste {
   var box = CopyBox { from: [], to: [], shape: [] }
-  for axis in 0..rank {
+  for axis in 0..source.rank() {
     (a, b) = (source.shape()[axis], destination.shape()[axis])
     most = min(a, b)
     size = if rng.below(30) == 0 { 0 } else { most - rng.below(2) * rng.below(most) }
