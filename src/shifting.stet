@@ -9,41 +9,56 @@
 // the moves of a box's mirror image, mirrored back, are the box's own from last to first.
 part of layouts
 
+// The moves of a box within one layout, in an order that's safe. If there's a mirror, `moves` are
+// those of the box's mirror image.
+type Shift { moves: Moves, mirror: Mirror? }
+
+// The offsets of a layout's first and last elements.
+type Mirror { first: Count, last: Count }
+
 // Copies a box to another place in this layout, and duplicates neither the storage nor the box.
 // Even where the two places overlap, each element gets the item that its source held beforehand.
 // A copy that's refused changes nothing.
 pub fn Layout.copy_box_within<T: Copy>(self, box: CopyBox, edit storage: [T]) fails Problem {
-  var moves = @box_moves_to(self, box)
+  shift = @shift(box)
   @check_storage(:source, storage.size)
-  if @size == 0 { return }
-
-  is_backward = box.from < box.to
-  if is_backward { moves = @box_moves_to(self, @mirrored_box(box)) }
-  last = @offset(@size - 1)
-  for next in take moves {
-    move = if is_backward { next.mirrored(@start, last) } else { next }
-    move.apply_within(edit storage)
-  }
+  for move in take shift { move.apply_within(edit storage) }
 }
 
-// The box whose corners are as far from the end of each axis as this one's are from its beginning.
-fn Layout.mirrored_box(self, box: CopyBox) -> CopyBox {
-  sizes = @shape()
-  CopyBox {
-    from: List.filled_by(sizes.size, axis => sizes[axis] - box.shape[axis] - box.from[axis]),
-    to: List.filled_by(sizes.size, axis => sizes[axis] - box.shape[axis] - box.to[axis]),
+fn Layout.shift(self, box: CopyBox) -> Shift fails Problem {
+  moves = @box_moves_to(self, box)
+  if box.to <= box.from or @size == 0 { return Shift { moves, mirror: none } }
+
+  image = CopyBox {
+    from: @mirrored_corner(box.from, box.shape),
+    to: @mirrored_corner(box.to, box.shape),
     shape: box.shape,
   }
+
+  mirror = Mirror { first: @start, last: @offset(@size - 1) }
+  Shift { moves: @box_moves_to(self, image), mirror }
 }
 
-// The mirror image of a move, in a layout whose first and last elements are at these offsets.
-fn Move.mirrored(self, first: Int, last: Int) -> Move {
-  Move {
-    from: first - (@from + @size - 1) + last,
-    to: first - (@to + @size - 1) + last,
-    size: @size,
+Shift is Iterator {
+  fn next(edit self) -> Move? {
+    move = try @moves.next()
+    mirror = @mirror else return move
+    Move {
+      from: mirror.image_of(move.from, move.size),
+      to: mirror.image_of(move.to, move.size),
+      size: move.size,
+    }
   }
 }
+
+// The corner of a box that's as far from the end of each axis as this one is from its beginning.
+fn Layout.mirrored_corner(self, corner: [Int], shape: [Int]) -> List<Int> {
+  sizes = @shape()
+  List.filled_by(sizes.size, axis => sizes[axis] - shape[axis] - corner[axis])
+}
+
+// Where the mirror image of `size` neighbors begins.
+fn Mirror.image_of(self, offset: Int, size: Int) -> Int { @first - offset + @last - (size - 1) }
 
 // A move can overlap itself too, so one that goes upward begins with its last item.
 fn Move.apply_within<T: Copy>(self, edit storage: [T]) fails Problem {
