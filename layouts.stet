@@ -19,6 +19,7 @@ part src/moving
 part src/notation
 part src/rearranging
 part src/reshaping
+part src/shift_proofs
 part src/shifting
 part src/tile_proofs
 part src/tiling

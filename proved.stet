@@ -124,3 +124,15 @@ pub spec fn are_first_moves(list: [Move], moves: Moves, end: Int) -> Bool {
 }
 
 pub spec fn carried(list: [Move]) -> Int { list.sum(move => move.size) }
+
+// A copy within one storage accepts just what the box copy accepts with that layout and storage on
+// both sides, and leaves the same items.
+pub fn shifts_as_if_from_a_duplicate(layout: Layout, box: CopyBox, storage: [Int]) -> Bool {
+  claim result
+
+  var shifted = copy storage, pasted = copy storage
+  var is_shifted = true, is_pasted = true
+  layout.copy_box_within(box, edit shifted) catch _ { is_shifted = false }
+  layout.copy_box_to(layout, box, storage, edit pasted) catch _ { is_pasted = false }
+  is_shifted == is_pasted and shifted == pasted
+}

@@ -35,6 +35,22 @@ pub proof fn travel_wraps(leaves: [Leaf], laps: Int, index: Int) {
   }
 }
 
+// Counting back from the last element goes as far as counting on from the first, the other way.
+pub proof fn travel_is_symmetric(leaves: [Leaf], index: Int) {
+  require 0 <= index < elements(leaves)
+
+  spec end = elements(leaves) - 1
+
+  claim travel(leaves, index) + travel(leaves, end - index) == travel(leaves, end)
+
+  if leaves.last() is some(last) {
+    rest = leaves[..leaves.size - 1]
+    counts_down(elements(rest), last.size, index)
+    counts_down(elements(rest), last.size, 0)
+    travel_is_symmetric(rest, index / last.size)
+  }
+}
+
 pub proof fn elements_of_joined(slow: [Leaf], fast: [Leaf]) {
   claim elements(slow + fast) == elements(slow) * elements(fast)
 
@@ -122,4 +138,14 @@ pub proof fn divide_twice(n: Int, a: Int, b: Int) {
 pub proof fn takes_apart(others: Int, radix: Int, digit: Int) {
   require others >= 0, 0 <= digit < radix
   claim (others * radix + digit) / radix == others and (others * radix + digit) % radix == digit
+}
+
+// Counting down from the largest number counts down its last digit, and the others too.
+pub proof fn counts_down(others: Int, radix: Int, n: Int) {
+  require radix > 0, 0 <= n < others * radix
+  claim n / radix < others
+  claim (others * radix - 1 - n) / radix == others - 1 - n / radix
+  claim (others * radix - 1 - n) % radix == radix - 1 - n % radix
+
+  takes_apart(others - 1 - n / radix, radix, radix - 1 - n % radix)
 }

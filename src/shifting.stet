@@ -12,6 +12,12 @@ part of layouts
 // The moves of a box within one layout, in an order that's safe. If there's a mirror, `moves` are
 // those of the box's mirror image.
 type Shift { moves: Moves, mirror: Mirror? }
+  claim every index in 0..@moves.total() {
+    @moves.from(index) >= 0
+      and @moves.to(index) >= 0
+      and 0 <= image_in(@mirror, @moves.from(index)) <= Int.max_value()
+      and 0 <= image_in(@mirror, @moves.to(index)) <= Int.max_value()
+  }
 
 // The offsets of a layout's first and last elements.
 type Mirror { first: Count, last: Count }
@@ -20,14 +26,71 @@ type Mirror { first: Count, last: Count }
 // Even where the two places overlap, each element gets the item that its source held beforehand.
 // A copy that's refused changes nothing.
 pub fn Layout.copy_box_within<T: Copy>(self, box: CopyBox, edit storage: [T]) fails Problem {
+  claim succeeds == (@can_move(self, box) and storage.size >= @storage_size)
+  claim if fails { identical(storage, old storage) }
+  claim if succeeds {
+    every index in 0..product(box.shape) {
+      identical(
+        storage[@position_in(box.to, box.shape, index)],
+        (old storage)[@position_in(box.from, box.shape, index)],
+      )
+    }
+  }
+
+  // No other item changes.
+  claim if succeeds {
+    every offset in 0..storage.size {
+      identical(storage[offset], (old storage)[offset])
+        or any index in 0..product(box.shape) { @position_in(box.to, box.shape, index) == offset }
+    }
+  }
+
   shift = @shift(box)
   @check_storage(:source, storage.size)
-  for move in take shift { move.apply_within(edit storage) }
+  spec all = shift
+  spec before = storage
+  spec var done = 0
+  for move in take shift {
+    invariant _rest.moves.are_like(all.moves) and _rest.mirror == all.mirror
+    invariant _rest.moves.done() == done and storage.size == before.size
+    invariant every count in 0..done { identical(storage[all.to(count)], before[all.from(count)]) }
+    invariant every offset in 0..storage.size {
+      identical(storage[offset], before[offset]) or any count in 0..done { all.to(count) == offset }
+    }
+
+    prove all.has_move(done, move)
+    proof move_is_clear(all, done, move, storage.size)
+    move.apply_within(edit storage)
+    spec done += move.size
+  }
+
+  prove every index in 0..product(box.shape) {
+    identical(
+      storage[@position_in(box.to, box.shape, index)],
+      before[@position_in(box.from, box.shape, index)],
+    )
+  } by {
+    prove all.to(all.index(index)) == @position_in(box.to, box.shape, index)
+    prove all.from(all.index(index)) == @position_in(box.from, box.shape, index)
+  }
 }
 
 fn Layout.shift(self, box: CopyBox) -> Shift fails Problem {
+  claim succeeds == @can_move(self, box)
+  claim if succeeds {
+    result.moves.done() == 0 and result.is_for(self, box) and result.is_safe()
+  }
+
+  claim if succeeds { result.is_below(@storage_size) }
+
   moves = @box_moves_to(self, box)
-  if box.to <= box.from or @size == 0 { return Shift { moves, mirror: none } }
+  proof box_is_in_storage(self, box.from, box.shape)
+  proof box_is_in_storage(self, box.to, box.shape)
+  if box.to <= box.from or @size == 0 {
+    forward = Shift { moves, mirror: none }
+    proof shift_is_safe(forward, self, box)
+    return forward
+  }
 
   image = CopyBox {
     from: @mirrored_corner(box.from, box.shape),
@@ -36,13 +99,36 @@ fn Layout.shift(self, box: CopyBox) -> Shift fails Problem {
   }
 
   mirror = Mirror { first: @start, last: @offset(@size - 1) }
-  Shift { moves: @box_moves_to(self, image), mirror }
+  proof box_is_mirrored(self, box.from, image.from, box.shape)
+  proof box_is_mirrored(self, box.to, image.to, box.shape)
+  proof box_is_in_storage(self, image.from, box.shape)
+  proof box_is_in_storage(self, image.to, box.shape)
+  backward = Shift { moves: @box_moves_to(self, image), mirror }
+  proof shift_is_safe(backward, self, box)
+  backward
 }
 
 Shift is Iterator {
   fn next(edit self) -> Move? {
+    claim @moves.source.window.size == old @moves.source.window.size
+      and (result is none
+        or old @moves.source.index < @moves.source.index
+          and old @moves.source.index < @moves.source.window.size)
+    claim @moves.are_like((old self).moves) and @mirror == old @mirror
+    claim (result is none) == ((old self).moves.done() == @moves.total())
+    claim if result is some(move) {
+      @has_move((old self).moves.done(), move)
+        and @moves.done() == (old self).moves.done() + move.size
+    } else {
+      @moves.done() == (old self).moves.done()
+    }
+
+    spec first = @moves.done()
     move = try @moves.next()
     mirror = @mirror else return move
+    prove @moves.from(first) == move.from and @moves.to(first) == move.to
+    prove @moves.from(first + move.size - 1) == move.from + move.size - 1
+    prove @moves.to(first + move.size - 1) == move.to + move.size - 1
     Move {
       from: mirror.image_of(move.from, move.size),
       to: mirror.image_of(move.to, move.size),
@@ -53,19 +139,46 @@ Shift is Iterator {
 
 // The corner of a box that's as far from the end of each axis as this one is from its beginning.
 fn Layout.mirrored_corner(self, corner: [Int], shape: [Int]) -> List<Int> {
+  proved require @has_box(corner, shape)
+  claim are_opposite(corner, result, shape, @dimensions())
+
   sizes = @shape()
   List.filled_by(sizes.size, axis => sizes[axis] - shape[axis] - corner[axis])
 }
 
 // Where the mirror image of `size` neighbors begins.
-fn Mirror.image_of(self, offset: Int, size: Int) -> Int { @first - offset + @last - (size - 1) }
+fn Mirror.image_of(self, offset: Int, size: Int) -> Int {
+  proved require offset >= 0 and 0 <= size - 1 <= @first + @last - offset <= Int.max_value()
+
+  @first - offset + @last - (size - 1)
+}
 
 // A move can overlap itself too, so one that goes upward begins with its last item.
 fn Move.apply_within<T: Copy>(self, edit storage: [T]) fails Problem {
+  claim succeeds == (@from >= 0 and @to >= 0 and 0 <= @size <= storage.size - max(@from, @to))
+  claim if succeeds {
+    every offset in 0..storage.size {
+      identical(storage[offset], (old storage)[@origin(offset, 0, @size)])
+    }
+  }
+
   @check_ends(storage.size, storage.size)
+  spec before = storage
   if @to <= @from {
-    for step in 0..@size { storage[@to + step] = storage[@from + step] }
+    for step in 0..@size {
+      invariant storage.size == before.size and every offset in 0..storage.size {
+        identical(storage[offset], before[@origin(offset, 0, step)])
+      }
+
+      storage[@to + step] = storage[@from + step]
+    }
   } else {
-    for step in reverse 0..@size { storage[@to + step] = storage[@from + step] }
+    for step in reverse 0..@size {
+      invariant storage.size == before.size and every offset in 0..storage.size {
+        identical(storage[offset], before[@origin(offset, step, @size)])
+      }
+
+      storage[@to + step] = storage[@from + step]
+    }
   }
 }

@@ -1,0 +1,186 @@
+// Why a shift reads each element before it's written over. This is all proof code.
+part of layouts
+
+spec fn image_in(mirror: Mirror?, offset: Int) -> Int {
+  if mirror is some(ends) { ends.first + ends.last - offset } else { offset }
+}
+
+// Where the element that's copied after `count` others comes from, and where it goes.
+spec fn Shift.from(self, count: Int) -> Int { image_in(@mirror, @moves.from(count)) }
+
+spec fn Shift.to(self, count: Int) -> Int { image_in(@mirror, @moves.to(count)) }
+
+// That element's index in the box.
+spec fn Shift.index(self, count: Int) -> Int {
+  if @mirror is none { count } else { @moves.total() - 1 - count }
+}
+
+// How many elements are copied before the one that's `step` into a move, which follows `done`.
+spec fn Shift.turn(self, done: Int, move: Move, step: Int) -> Int {
+  if @mirror is none { done + step } else { done + move.size - 1 - step }
+}
+
+// Whether a move carries the elements that follow the first `done`.
+spec fn Shift.has_move(self, done: Int, move: Move) -> Bool {
+  0 <= done < done + move.size <= @moves.total() and every count in done..done + move.size {
+    step = if @mirror is none { count - done } else { done + move.size - 1 - count }
+    @from(count) == move.from + step and @to(count) == move.to + step
+  }
+}
+
+// Whether nothing is read or written where an earlier element was written.
+spec fn Shift.is_safe(self) -> Bool {
+  every later in 0..@moves.total() {
+    every earlier in 0..later { @to(earlier) != @from(later) and @to(earlier) != @to(later) }
+  }
+}
+
+// Whether a shift has each element of this box.
+spec fn Shift.is_for(self, layout: Layout, box: CopyBox) -> Bool {
+  layout.can_move(layout, box)
+    and @moves.total() == product(box.shape)
+    and every count in 0..@moves.total() {
+      @from(count) == layout.position_in(box.from, box.shape, @index(count))
+        and @to(count) == layout.position_in(box.to, box.shape, @index(count))
+    }
+}
+
+spec fn Shift.is_below(self, size: Int) -> Bool {
+  every count in 0..@moves.total() { 0 <= @from(count) < size and 0 <= @to(count) < size }
+}
+
+// Where the item at an offset came from, once a move's steps in `first..end` are done.
+spec fn Move.origin(self, offset: Int, first: Int, end: Int) -> Int {
+  if @to + first <= offset < @to + end { @from + offset - @to } else { offset }
+}
+
+// A move lies inside the storage, and touches nothing that an earlier one wrote.
+proof fn move_is_clear(shift: Shift, done: Int, move: Move, size: Int) {
+  require shift.is_safe(), shift.is_below(size), shift.has_move(done, move)
+  claim move.from >= 0 and move.to >= 0 and move.size <= size - max(move.from, move.to)
+  claim every offset in move.to..move.to + move.size {
+    shift.to(shift.turn(done, move, offset - move.to)) == offset
+  }
+
+  claim every count in 0..done {
+    not (move.to <= shift.to(count) < move.to + move.size)
+      and not (move.from <= shift.to(count) < move.from + move.size)
+  } by {
+    prove if move.to <= shift.to(count) < move.to + move.size {
+      shift.to(shift.turn(done, move, shift.to(count) - move.to)) == shift.to(count)
+    }
+
+    prove if move.from <= shift.to(count) < move.from + move.size {
+      shift.from(shift.turn(done, move, shift.to(count) - move.from)) == shift.to(count)
+    }
+  }
+
+  first = shift.turn(done, move, 0)
+  last = shift.turn(done, move, move.size - 1)
+  prove shift.from(first) == move.from and shift.to(first) == move.to
+  prove shift.from(last) == move.from + move.size - 1 and shift.to(last) == move.to + move.size - 1
+}
+
+proof fn shift_is_safe(shift: Shift, layout: Layout, box: CopyBox) {
+  require shift.is_for(layout, box), layout.never_overlaps()
+  require layout.size == 0 or (shift.mirror is none) == (box.to <= box.from)
+  claim shift.is_safe()
+
+  sizes = layout.dimensions()
+  prove every later in 0..shift.moves.total() {
+    every earlier in 0..later {
+      shift.to(earlier) != shift.from(later) and shift.to(earlier) != shift.to(later)
+    }
+  } by {
+    a = shift.index(earlier)
+    b = shift.index(later)
+    box_has_different_elements(box.to, box.shape, sizes, a, b)
+    box_has_different_elements(box.from, box.shape, sizes, a, b)
+    if shift.mirror is none {
+      boxes_keep_their_order(box.to, box.from, box.shape, sizes, a, b)
+    } else {
+      boxes_keep_their_order(box.from, box.to, box.shape, sizes, b, a)
+    }
+  }
+}
+
+// An element of one box comes before all the later elements of a box that begins no sooner.
+proof fn boxes_keep_their_order(
+  low: [Int],
+  high: [Int],
+  shape: [Int],
+  sizes: [Int],
+  a: Int,
+  b: Int,
+) {
+  require box_is_inside(low, shape, sizes), box_is_inside(high, shape, sizes)
+  require low <= high, 0 <= a <= b < product(shape)
+
+  spec first = index_at(point_in(low, shape, a), sizes)
+  spec second = index_at(point_in(high, shape, b), sizes)
+
+  claim if a == b and low == high { first == second } else { first < second }
+
+  if shape.size > 0 {
+    last = shape.size - 1
+    size = shape[last]
+    prove size > 0
+    boxes_keep_their_order(
+      low[..last],
+      high[..last],
+      shape[..last],
+      sizes[..last],
+      a / size,
+      b / size,
+    )
+    slow_a = index_at(point_in(low[..last], shape[..last], a / size), sizes[..last])
+    slow_b = index_at(point_in(high[..last], shape[..last], b / size), sizes[..last])
+    prove first == slow_a * sizes[last] + low[last] + a % size
+    prove second == slow_b * sizes[last] + high[last] + b % size
+  }
+}
+
+// Whether two boxes are mirror images of each other.
+spec fn are_opposite(corner: [Int], image: [Int], shape: [Int], sizes: [Int]) -> Bool {
+  box_is_inside(corner, shape, sizes)
+    and image.size == sizes.size
+    and every axis in 0..sizes.size { corner[axis] + shape[axis] + image[axis] == sizes[axis] }
+}
+
+// A box's mirror image has the mirror images of its elements, from last to first.
+proof fn box_is_mirrored(layout: Layout, corner: [Int], image: [Int], shape: [Int]) {
+  require are_opposite(corner, image, shape, layout.dimensions())
+  claim layout.has_box(image, shape)
+  claim every index in 0..product(shape) {
+    layout.position_in(image, shape, index)
+        + layout.position_in(corner, shape, product(shape) - 1 - index)
+      == layout.start + layout.position(layout.size - 1)
+  } by {
+    sizes = layout.dimensions()
+    indexes_are_mirrored(corner, image, shape, sizes, index)
+    box_has_different_elements(image, shape, sizes, index, index)
+    lemmas.travel_is_symmetric(layout.leaves, index_at(point_in(image, shape, index), sizes))
+  }
+}
+
+proof fn indexes_are_mirrored(corner: [Int], image: [Int], shape: [Int], sizes: [Int], index: Int) {
+  require are_opposite(corner, image, shape, sizes), 0 <= index < product(shape)
+
+  spec opposite = product(shape) - 1 - index
+  spec first = index_at(point_in(image, shape, index), sizes)
+  spec second = index_at(point_in(corner, shape, opposite), sizes)
+
+  claim first + second == product(sizes) - 1
+
+  if shape.size > 0 {
+    last = shape.size - 1
+    size = shape[last]
+    prove size > 0
+    lemmas.counts_down(product(shape[..last]), size, index)
+    indexes_are_mirrored(corner[..last], image[..last], shape[..last], sizes[..last], index / size)
+    slow_a = index_at(point_in(image[..last], shape[..last], index / size), sizes[..last])
+    slow_b = index_at(point_in(corner[..last], shape[..last], opposite / size), sizes[..last])
+    prove first == slow_a * sizes[last] + image[last] + index % size
+    prove second == slow_b * sizes[last] + corner[last] + opposite % size
+  }
+}
