@@ -81,6 +81,15 @@ proof fn move_is_clear(shift: Shift, done: Int, move: Move, size: Int) {
   prove shift.from(last) == move.from + move.size - 1 and shift.to(last) == move.to + move.size - 1
 }
 
+// Going from a count to an index twice leads back, so each index has its turn.
+proof fn shift_has_every_index(shift: Shift, layout: Layout, box: CopyBox) {
+  require shift.is_for(layout, box)
+  claim every index in 0..product(box.shape) {
+    layout.position_in(box.from, box.shape, index) == shift.from(shift.index(index))
+      and layout.position_in(box.to, box.shape, index) == shift.to(shift.index(index))
+  }
+}
+
 proof fn shift_is_safe(shift: Shift, layout: Layout, box: CopyBox) {
   require shift.is_for(layout, box), layout.never_overlaps()
   require layout.size == 0 or (shift.mirror is none) == (box.to <= box.from)

@@ -64,15 +64,7 @@ pub fn Layout.copy_box_within<T: Copy>(self, box: CopyBox, edit storage: [T]) fa
     spec done += move.size
   }
 
-  prove every index in 0..product(box.shape) {
-    identical(
-      storage[@position_in(box.to, box.shape, index)],
-      before[@position_in(box.from, box.shape, index)],
-    )
-  } by {
-    prove all.to(all.index(index)) == @position_in(box.to, box.shape, index)
-    prove all.from(all.index(index)) == @position_in(box.from, box.shape, index)
-  }
+  proof shift_has_every_index(all, self, box)
 }
 
 fn Layout.shift(self, box: CopyBox) -> Shift fails Problem {
