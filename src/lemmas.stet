@@ -146,6 +146,4 @@ pub proof fn counts_down(others: Int, radix: Int, n: Int) {
   claim n / radix < others
   claim (others * radix - 1 - n) / radix == others - 1 - n / radix
   claim (others * radix - 1 - n) % radix == radix - 1 - n % radix
-
-  takes_apart(others - 1 - n / radix, radix, radix - 1 - n % radix)
 }

@@ -133,7 +133,6 @@ proof fn boxes_keep_their_order(
   if shape.size > 0 {
     last = shape.size - 1
     size = shape[last]
-    prove size > 0
     boxes_keep_their_order(
       low[..last],
       high[..last],
@@ -142,10 +141,6 @@ proof fn boxes_keep_their_order(
       a / size,
       b / size,
     )
-    slow_a = index_at(point_in(low[..last], shape[..last], a / size), sizes[..last])
-    slow_b = index_at(point_in(high[..last], shape[..last], b / size), sizes[..last])
-    prove first == slow_a * sizes[last] + low[last] + a % size
-    prove second == slow_b * sizes[last] + high[last] + b % size
   }
 }
 

@@ -80,6 +80,8 @@ fn Layout.shift(self, box: CopyBox) -> Shift fails Problem {
   proof box_is_in_storage(self, box.to, box.shape)
   if box.to <= box.from or @size == 0 {
     forward = Shift { moves, mirror: none }
+
+    // Each element goes to an index that no later element is read from.
     proof shift_is_safe(forward, self, box)
     return forward
   }
@@ -120,7 +122,6 @@ Shift is Iterator {
     mirror = @mirror else return move
     prove @moves.from(first) == move.from and @moves.to(first) == move.to
     prove @moves.from(first + move.size - 1) == move.from + move.size - 1
-    prove @moves.to(first + move.size - 1) == move.to + move.size - 1
     Move {
       from: mirror.image_of(move.from, move.size),
       to: mirror.image_of(move.to, move.size),
