@@ -1,6 +1,6 @@
 # layouts
 
-A Stet package for strided layouts: nested sizes and strides that map coordinates to offsets in flat storage. Layouts are values that you can slice, transpose, compose, invert, merge, tile and repeat, without touching any data. A reshape tells you whether it needs a copy, and gives you the longest runs for making one. You can also copy a whole layout, or any box of it, into another.
+A Stet package for strided layouts: nested sizes and strides that map coordinates to offsets in flat storage. Layouts are values that you can slice, transpose, compose, invert, merge, tile and repeat, without touching any data. A reshape tells you whether it needs a copy, and gives you the longest runs for making one. You can also copy a whole layout, or any box of it, into another, or copy a box to another place in the same storage.
 
 Add it to a project with `stet add PATH/TO/THIS/FOLDER local/layouts`. demo/main.stet is a longer tour.
 
@@ -33,6 +33,11 @@ fn main() {
   box = layouts.CopyBox { from: [0, 0], to: [0, 4], shape: [2, 2] }
   crop.copy_box_to(canvas, box, letters, edit dots)
   Console.print(dots.utf8_lossy())  // ....hihijknonopq..
+
+  // Copy the crop one place to the right, within the canvas's own storage.
+  nudge = layouts.CopyBox { from: [1, 0], to: [1, 1], shape: [2, 4] }
+  canvas.copy_box_within(nudge, edit dots)
+  Console.print(dots.utf8_lossy())  // ....hihhijkonnopq.
 }
 ```
 
@@ -55,6 +60,7 @@ An axis may be nested. `(2,(3,4)):(100,(1,3))` has the shape `[2, 12]`, and its 
 | Reshape and copy | `reshape(shape)`, `runs()`, `gather(storage)` |
 | Copy into another layout | `copy_to(destination, storage, edit into)`, `copy_box_to(destination, box, storage, edit into)`, `is_safe_to_write()` |
 | Get that copy's moves, with no storage | `moves_to(destination)`, `box_moves_to(destination, box)` |
+| Copy within one storage | `copy_box_within(box, edit storage)` |
 
 A call that's refused fails with a `Problem`, which prints its reason. Only `gather`, a copy and a loop over runs or moves take longer for more elements. `gather` makes room for `size` items however small the storage is, so check the size of a layout that comes from outside.
 
@@ -64,6 +70,11 @@ A whole copy takes two layouts of one shape, however each is nested. A `CopyBox`
 A `Move` is `size` items, from the offset `from` to the offset `to`. Moves come one at a time, last axis fastest, and each is as long as it can be. Their time goes by the number of moves, not of elements.
 
 Any layout may be a source, so a stride of 0 repeats a row or fills a box. A destination has to be *safe to write to*, even for an empty box: it's empty, or each stride steps past all that the smaller ones reach, ignoring signs and leaves of size 1. **That turns away a few layouts whose strides cross without overlapping,** such as `(3,2):(2,3)`, and some slices of nested axes.
+
+## Copying within one storage
+`copy_box_within` copies a box to another place in the same layout and storage, as when you stamp a tile or scroll. It accepts just what `copy_box_to` would with that layout and storage on both sides, but duplicates neither the storage nor the box. Its time goes by the box, and its memory grows with neither.
+
+**The two places may overlap.** Each element still gets the item that its source held before the copy, because the moves are carried out from last to first where that's needed. Carrying out those of `box_moves_to` yourself, in their own order and in one storage, can smear the box.
 
 ## What's proved
 **No call panics, wraps around or loops forever,** short of running out of memory. A layout whose size or storage doesn't fit in an Int is refused.
@@ -77,6 +88,7 @@ These accept just the arguments that make sense:
 - The moves and the copy accept just a box that lies inside both layouts, or for a whole copy two layouts of one shape, and a destination for which `is_safe_to_write` is true. The copy also needs both storages to be long enough.
 - The moves carry every element of the box once and in order, from its offset in the source to its offset in the destination. None could be longer, and no offset is written twice.
 - After a copy, each element of the destination's box holds its source element's item. No other item has changed, and a refused copy changes nothing. That's proved for items that are Ints, and other types go through the same code.
+- `copy_box_within` accepts just what `copy_box_to` does with that layout and storage on both sides. Each element of the destination's box then holds what its source held beforehand, even where the boxes overlap. No other item has changed, and a refused copy changes nothing. That's proved for Ints too.
 
 These hold whenever the call isn't refused. Which calls are refused is only tested, and a few are refused although an answer exists. NOTES.md lists those.
 - `Layout(sizes, strides, start)` has that shape, and each offset is the start plus the coordinates times the strides. In `row_major(sizes)`, each offset is its index.
@@ -103,8 +115,9 @@ The rest is compared with plain lists of offsets on small generated layouts. Nea
 - `index_of` is none where no element is, and `is_contiguous` is true wherever it could be.
 - `is_safe_to_write` is true just where each stride steps past the smaller ones, or the layout is empty.
 - The time for moves goes by their number, and a whole copy into a row-major layout has the source's runs.
+- `copy_box_within` gives the same reason for a refusal as `copy_box_to`, and small copies in a large picture are quick. Its memory was only measured by hand.
 - Merging joins all the leaves that it can.
 - The strides of `column_major`, the shapes of `grouped` and `axis`, and how the other results are nested below their top-level axes.
 - `parse` reads what it's given, and a printed layout reads back the same.
 
-Two scripts add the package to a new project. slow/adding.sh checks that nothing is warned of, and releases the example above. slow/strict_user.sh releases a program that says `must not panic` and calls every function. The gate doesn't run them, and a user's release can fail where the gate passes, so run both after a change to `gather`, the copy, a claim or a proof.
+Two scripts add the package to a new project. slow/adding.sh checks that nothing is warned of, and releases the example above. slow/strict_user.sh releases a program that says `must not panic` and calls every function. The gate doesn't run them, and a user's release can fail where the gate passes, so run both after a change to `gather`, a copy, a claim or a proof.

@@ -30,5 +30,6 @@ diff - ../printed <<'END'
 4 from 7 to 0
 4 from 13 to 4
 ....hihijknonopq..
+....hihhijkonnopq.
 ["a", "c", "b", "d"] [0.5, 2.5, 1.5, 3.5]
 END

@@ -42,6 +42,8 @@ fn main() {
   b.copy_box_to(a, box, List.filled(4, Pixel { red: 1, green: 2 }), edit canvas)
   var words: List<Str> = ["", "", "", ""]
   b.copy_to(b.transposed(), "a b c d".words().list(), edit words)
+  a.copy_box_within(box, edit canvas)
+  b.copy_box_within(CopyBox { from: [1, 0], to: [0, 0], shape: [1, 2] }, edit words)
   Console.print("{a.is_safe_to_write()} {canvas} {words}")
 }
 END
