@@ -79,18 +79,20 @@ Any layout may be a source, so a stride of 0 repeats a row or fills a box. A des
 ## What's proved
 **No call panics, wraps around or loops forever,** short of running out of memory. A layout whose size or storage doesn't fit in an Int is refused.
 
-These accept just the arguments that make sense:
+`gather` and the copies are proved for items that are Ints. Other types go through the same code.
+
+These rules are proved, and so is that their calls accept just the arguments that make sense:
 - `offset` takes the indexes below `size`, and `at` the coordinates inside `shape()`. The two agree, with the last axis fastest. Every offset is at least 0 and below `storage_size`, which is no larger than it need be.
 - `select`, `flipped`, `transposed` and `permuted` have the shape that they should, and the right element at every coordinate.
 - Merging, grouping and flattening change neither the number of elements nor the offset at any index. `merged_within_axes` keeps the shape too. Grouping one axis gives a layout that equals the one that it came from.
 - The runs have every element once, in order and at its offset, and none could be longer at either end.
-- `gather` returns each element's item, in the order of their indexes. That's proved for items that are Ints or bytes, and other types go through the same code.
-- The moves and the copy accept just a box that lies inside both layouts, or for a whole copy two layouts of one shape, and a destination for which `is_safe_to_write` is true. The copy also needs both storages to be long enough.
-- The moves carry every element of the box once and in order, from its offset in the source to its offset in the destination. None could be longer, and no offset is written twice.
-- After a copy, each element of the destination's box holds its source element's item. No other item has changed, and a refused copy changes nothing. That's proved for items that are Ints, and other types go through the same code.
-- `copy_box_within` accepts just what `copy_box_to` does with that layout and storage on both sides. Each element of the destination's box then holds what its source held beforehand, even where the boxes overlap. No other item has changed, and a refused copy changes nothing. That's proved for Ints too.
+- `gather` returns each element's item, in the order of their indexes.
+- Moves and copies need a box that lies inside both layouts, or for a whole copy, two layouts of one shape. `is_safe_to_write` has to be true of the destination, and a copy's storages have to be long enough. Nothing else is refused. That `is_safe_to_write` is true wherever it should be is only tested.
+- The moves carry every element of the box once and in order, from its offset in the source to its offset in the destination. None could be longer without changing that order, and no offset is written twice.
+- After a copy, each element of the destination's box holds its source element's item. No other item has changed, and a refused copy changes nothing.
+- `copy_box_within` accepts just what `copy_box_to` does with that layout and storage on both sides. Each element of the destination's box then holds what its source held beforehand, even where the boxes overlap. No other item has changed, and a refused copy changes nothing.
 
-These hold whenever the call isn't refused. Which calls are refused is only tested, and a few are refused although an answer exists. NOTES.md lists those.
+These rules are proved for any call that isn't refused. Which calls are refused is only tested. A few are refused although an answer exists, and NOTES.md and REVIEWS.md list the known ones.
 - `Layout(sizes, strides, start)` has that shape, and each offset is the start plus the coordinates times the strides. In `row_major(sizes)`, each offset is its index.
 - A composed layout has the inner one's shape. At every index and every coordinate, it has exactly the offset that its two parts give in turn.
 - A reshape that's called free has the shape that was asked for, and every element's offset is what it was. One that needs a copy gives a packed layout of that shape, and all of the runs.
@@ -107,7 +109,7 @@ Each claim is at the top of its function, and proved.stet has those that take se
 
 ## What's only tested
 The rest is compared with plain lists of offsets on small generated layouts. Near the limits of an Int, answers are checked, but few refusals are.
-- Valid calls in the second list above aren't refused, apart from those in NOTES.md, and a refusal gives the right reason.
+- Valid calls in the second list above aren't refused, apart from those in NOTES.md and REVIEWS.md, and a refusal gives the right reason.
 - Outer layouts that merge to the same one compose and divide alike, with the same answer or the same refusal. Axes that merge to the same one are sliced and tiled alike.
 - A composition is nested as its inner layout is, with a group for each leaf that had to be split. The inner leaves are merged only if the call would otherwise be refused.
 - A reshape needs a copy only if no strides would do.
