@@ -1,0 +1,30 @@
+// Comparing the times of two jobs, on a machine that may be busy.
+import layouts { Layout, Problem, row_major }
+
+const rounds = 5
+
+// Whether `ratio` comes out at most `limit` in some round. A busy moment can spoil one round, but
+// a job that's too slow loses them all.
+pub fn is_at_most(limit: F64, title: Str, ratio: fn() -> F64 fails Problem) -> Bool {
+  var least = F64.infinity()
+  for _ in 0..rounds {
+    least = min(least, ratio())
+    if least <= limit { return true }
+  }
+
+  Console.print("{title} took {least.to_fixed(1)} times as long, and the limit is {limit}")
+  false
+}
+
+pub fn seconds(job: fn() fails Problem) -> F64 {
+  began = Clock.monotonic()
+  job()
+  (Clock.monotonic() - began).float_seconds()
+}
+
+// A square picture in Z-order, each of whose axes has this many leaves of size 2.
+pub fn z_order(levels: Int) -> Layout {
+  var picture = row_major([2, 2])
+  for _ in 1..levels { picture = picture.blocked(row_major([2, 2])) }
+  picture
+}
