@@ -20,6 +20,7 @@ None.
 14. No offset is written twice. A destination that isn't safe to write to is refused, whatever the box, even an empty one.
 15. A copy within one storage accepts just what the box copy accepts with that layout and storage on both sides.
 16. Its time goes by the box, however large the storage is, and its memory grows with neither.
+17. The time for a move doesn't grow with the number of leaves or axes, in a copy or by itself.
 
 ## Other rules
 - The last axis counts fastest, as in C and NumPy. CuTe's examples carry over with the axes reversed at every level.
