@@ -1,5 +1,5 @@
 // Visiting the elements of some leaves in order, without a division for each one.
-import ./flat { Leaf, elements, travel }
+import ./flat { Count, Leaf, elements, travel }
 import ./lemmas
 import ./ranges { fits }
 
@@ -28,6 +28,56 @@ pub fn wheels_for(leaves: [Leaf]) -> List<Wheel> {
   wheels = leaves.map(leaf => Wheel { leaf })
   proof begins_at_zero(wheels)
   wheels
+}
+
+// Sets a wheel for each leaf at the element with this index.
+pub fn wheels_at(leaves: [Leaf], index: Count) -> List<Wheel> {
+  proved require index < elements(leaves)
+  claim leaves_on(result) == leaves and is_set(result) and reading(result) == index
+
+  var wheels = wheels_for(leaves), rest = index
+  for at in reverse 0..wheels.size {
+    invariant leaves_on(wheels) == leaves and is_set(wheels)
+    invariant 0 <= rest < elements(leaves[..at]) and index == continued(rest, wheels[at..])
+
+    prove leaves[..at + 1][..at] == leaves[..at] and wheels[at].leaf == leaves[at]
+    spec before = wheels
+    wheels[at].turns = rest % leaves[at].size
+    rest /= leaves[at].size
+    prove wheels[at..][1..] == before[at + 1..]
+  }
+
+  proof continues_from_zero(wheels, 0)
+  wheels
+}
+
+// The index that these wheels show, if slower ones show `first`.
+spec fn continued(first: Int, wheels: [Wheel]) -> Int {
+  slowest = wheels.first() else return first
+  continued(first * slowest.leaf.size + slowest.turns, wheels[1..])
+}
+
+proof fn continues_from_zero(wheels: [Wheel], at: Int) {
+  require 0 <= at <= wheels.size
+  claim continued(reading(wheels[..at]), wheels[at..]) == reading(wheels)
+  decreases wheels.size - at
+
+  if at < wheels.size { continues_from_zero(wheels, at + 1) }
+}
+
+// Turns the wheels to what others show.
+pub fn set_like(edit wheels: [Wheel], others: [Wheel]) {
+  proved require leaves_on(wheels) == leaves_on(others)
+  claim wheels == others
+
+  prove wheels.size == others.size
+  for at in 0..wheels.size {
+    invariant wheels.size == others.size and wheels[..at] == others[..at]
+    invariant leaves_on(wheels) == leaves_on(others)
+
+    prove leaves_on(wheels)[at] == leaves_on(others)[at]
+    wheels[at].turns = others[at].turns
+  }
 }
 
 // Goes on to the next element, or from the last to the first, and keeps `offset` in step.

@@ -1,6 +1,7 @@
 // The offsets of a box in one layout, and a walk over them that takes neighbors together.
 //
 // A range of a nested axis may have no sizes and strides of its own, so a box isn't a layout.
+import ./dial { Dial, reading }
 import ./flat { Count, Leaf, agree, elements, travel }
 import ./lemmas
 import ./ranges { capacity, highest, is_within, lowest }
@@ -30,20 +31,32 @@ pub type Walk {
   row: Count = 0,
   strip_end: Count = 0,
   stride: Int,
+  // These show the strip's last row.
+  dials: List<Dial>,
 }
   claim @index + @left <= @window.size and @offset + @left <= Int.max_value()
   claim every index in @index..@index + @left {
     @window.position(index) == @offset + index - @index
   }
   claim @index + @left == @row * @window.row_size and @stride == @window.row_stride()
-  claim if @row < @strip_end {
-    @row > 0
-      and @window.has_strip(@row - 1, @strip_end)
+  claim dial.are_for(@dials, @window.spans)
+  claim if @row == 0 {
+    @strip_end == 0 and reading(@dials) == 0 and @offset == @window.row_start(0)
+  } else {
+    @window.has_strip(@row - 1, @strip_end)
+      and reading(@dials) == @strip_end - 1
       and @offset + @left == @window.row_start(@row - 1) + @window.row_size
   }
 
 // How far a step is from the axis's first element.
 pub spec fn Span.at(self, step: Int) -> Int { travel(@leaves, @from + step) }
+
+// Whether each of `count` steps, from `first` on, is the fastest stride past the one before.
+pub spec fn Span.has_strip(self, first: Int, count: Int) -> Bool {
+  every later in first..first + count {
+    @at(later) == @at(first) + (later - first) * @leaves[@leaves.size - 1].stride
+  }
+}
 
 // How many elements these spans have.
 pub spec fn combinations(spans: [Span]) -> Int {
@@ -99,7 +112,7 @@ pub fn Span.new(leaves: [Leaf], from: Count, size: Count) -> Span {
   Span { leaves: flat.at_least_one(flat.merged(leaves)), from, size }
 }
 
-fn Span.distance(self, step: Int) -> Int {
+pub fn Span.distance(self, step: Int) -> Int {
   proved require 0 <= step < @size
   claim result == @at(step) and lowest(@leaves) <= result <= highest(@leaves)
 
@@ -113,9 +126,7 @@ fn Span.fastest(self) -> Leaf { @leaves[@leaves.size - 1] }
 fn Span.strip_size(self, step: Int) -> Int {
   proved require 0 <= step < @size
   claim 1 <= result <= @size - step
-  claim every later in step..step + result {
-    @at(later) == @at(step) + (later - step) * @fastest().stride
-  }
+  claim @has_strip(step, result)
 
   min(@size - step, @fastest().size - (@from + step) % @fastest().size)
 }
@@ -181,16 +192,15 @@ pub fn empty() -> Window {
   Window { start: 0, spans: [], row_size: 1, size: 0 }
 }
 
-fn Window.offset_of_row(self, row: Count) -> Int {
-  claim result == @row_start(row)
+fn Window.first_offset(self) -> Count {
+  claim result == @row_start(0)
 
-  var rest = row, offset = @start
-  for at, span in reverse @spans {
-    invariant rest >= 0 and @row_start(row) == offset + reached(@spans[..at], rest)
-    invariant offset + least(@spans[..at]) >= 0 and offset + most(@spans[..at]) < Int.max_value()
+  var offset = @start
+  for at, span in @spans {
+    invariant offset == @start + reached(@spans[..at], 0)
+    invariant offset + least(@spans[at..]) >= 0 and offset + most(@spans[at..]) < Int.max_value()
 
-    offset += span.distance(rest % span.size)
-    rest /= span.size
+    offset += span.distance(0)
   }
 
   offset
@@ -200,28 +210,14 @@ fn Window.row_stride(self) -> Int {
   if @spans.last() is some(last) { last.fastest().stride } else { 0 }
 }
 
-fn Window.strip_size(self, row: Count) -> Int {
-  proved require row < combinations(@spans)
-  claim @has_strip(row, row + result)
-
-  last = @spans.last() else return 1
-  count = last.strip_size(row % last.size)
-  prove row / last.size < combinations(@spans[..@spans.size - 1])
-  prove every later in row..row + count {
-    @row_start(later) == @row_start(row) + (later - row) * @row_stride()
-  } by {
-    lemmas.takes_apart(row / last.size, last.size, row % last.size + later - row)
-  }
-
-  count
-}
-
 // Begins at the window's first element.
 pub fn Walk.new(take window: Window) -> Walk {
   claim result.window == old window and result.index == 0 and result.is_ready()
 
   stride = window.row_stride()
-  var walk = Walk { window, stride }
+  offset = window.first_offset()
+  dials = dial.dials_for(window.spans)
+  var walk = Walk { window, offset, stride, dials }
   if walk.window.size > 0 { walk.next_piece() }
   walk
 }
@@ -243,23 +239,75 @@ fn Walk.next_piece(edit self) {
   proved require @left == 0 and @index < @window.size
   claim @window == old @window and @index == old @index and @left > 0
 
+  if @row >= @strip_end { return @next_strip() }
+
+  prove @window.row_start(@row) == @window.row_start(@row - 1) + @stride
+  proof row_is_in_range(@window.spans, @row)
+  proof rest_of_strip(@window, @row - 1, @row, @strip_end)
+  proof is_a_piece(@window, @row, @strip_end, 1)
+  @offset = @offset - @window.row_size + @stride
+  @row += 1
+  @left = @window.row_size
+}
+
+fn Walk.next_strip(edit self) {
+  proved require @left == 0 and @index < @window.size and @row >= @strip_end
+  claim @window == old @window and @index == old @index and @left > 0
+
   prove @row < combinations(@window.spans)
   proof row_is_in_range(@window.spans, @row)
-
-  // Only a strip's first row takes divisions to find.
-  if @row < @strip_end {
-    prove @window.row_start(@row) == @window.row_start(@row - 1) + @stride
-    @offset = @offset - @window.row_size + @stride
-    proof rest_of_strip(@window, @row - 1, @row, @strip_end)
-  } else {
-    @offset = @window.offset_of_row(@row)
-    @strip_end = @row + @window.strip_size(@row)
+  if @row > 0 {
+    var offset: Int = @offset - @window.row_size
+    dial.turn(edit @dials, edit offset, @window.spans)
+    @offset = offset
   }
 
+  prove reading(@dials) == @row and @offset == @window.row_start(@row)
+  spec before = @dials
+  more = if edit @dials.last() is some(last) { last.finish_strip() } else { 0 }
+  proof is_a_strip(@window, before, @dials, more)
+  @strip_end = @row + 1 + more
   rows = if @stride == @window.row_size { @strip_end - @row } else { 1 }
   proof is_a_piece(@window, @row, @strip_end, rows)
   @row += rows
   @left = rows * @window.row_size
+}
+
+// A strip of the last span is a strip of rows.
+proof fn is_a_strip(window: Window, before: [Dial], after: [Dial], more: Int) {
+  spec last = before.size - 1
+
+  require dial.are_for(before, window.spans), dial.are_for(after, window.spans), more >= 0
+  require if last < 0 {
+    more == 0
+  } else {
+    after[..last] == before[..last]
+      and after[last].step == before[last].step + more
+      and window.spans[last].has_strip(before[last].step, more + 1)
+  }
+
+  claim reading(after) == reading(before) + more
+  claim window.has_strip(reading(before), reading(before) + more + 1)
+
+  dial.shows_a_row(after, window.spans)
+  if last >= 0 {
+    row = reading(before)
+    lemmas.takes_apart(reading(before[..last]), window.spans[last].size, before[last].step)
+    prove every later in row..row + more + 1 {
+      window.row_start(later) == window.row_start(row) + (later - row) * window.row_stride()
+    } by {
+      lemmas.takes_apart(
+        reading(before[..last]),
+        window.spans[last].size,
+        before[last].step + later - row,
+      )
+    }
+  }
+}
+
+pub proof fn Span.strip_is_straight(self, step: Int, count: Int) {
+  require step >= 0, (@from + step) % @fastest().size + count <= @fastest().size
+  claim @has_strip(step, count)
 }
 
 proof fn rest_of_strip(window: Window, first: Int, later: Int, end: Int) {
@@ -269,7 +317,7 @@ proof fn rest_of_strip(window: Window, first: Int, later: Int, end: Int) {
 
 proof fn is_a_piece(window: Window, row: Int, end: Int, rows: Int) {
   require window.size > 0, window.has_strip(row, end)
-  require rows == if window.row_stride() == window.row_size { end - row } else { 1 }
+  require rows == 1 or (window.row_stride() == window.row_size and rows == end - row)
 
   spec first = row * window.row_size
   spec size = rows * window.row_size
@@ -308,7 +356,7 @@ proof fn joins_the_row(spans: [Span], row_size: Int) {
   ranges.travel_is_in_range(last.leaves, last.from + last.size - 1)
 }
 
-proof fn row_is_in_range(spans: [Span], row: Int) {
+pub proof fn row_is_in_range(spans: [Span], row: Int) {
   require row >= 0
   claim least(spans) <= reached(spans, row) <= most(spans)
 
