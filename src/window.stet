@@ -151,15 +151,91 @@ fn Span.steps_by(self, stride: Int) -> Bool {
   }
 }
 
-// Makes the rows as long as they can be, by taking in each last span whose rows follow one another.
-pub fn Window.new(start: Int, take spans: List<Span>) -> Window {
-  proved require combinations(spans) <= Int.max_value()
+// The same steps with fewer leaves, and how far from the axis's first element those begin. Once the
+// fast leaves have `size` elements, the others step at most once, so a leaf of size 2 stands for
+// them. A short span would otherwise carry through all of its leaves on every pass.
+fn Span.trimmed(take self) -> (Span, Int) {
+  claim (old self).is_like(result.0, result.1)
+
+  var cut = @leaves.size - 1, period: Int = @fastest().size
+  while period < @size {
+    invariant 0 <= cut < @leaves.size and period == elements(@leaves[cut..])
+    decreases cut
+
+    prove cut > 0
+    cut -= 1
+    proof lemmas.elements_of_joined([@leaves[cut]], @leaves[cut + 1..])
+    prove [@leaves[cut]] + @leaves[cut + 1..] == @leaves[cut..]
+    proof ranges.slice_is_within(@leaves, cut, @leaves.size)
+    period *= @leaves[cut].size
+  }
+
+  if cut == 0 { return (self, 0) }
+
+  proof lemmas.elements_of_slices(@leaves, cut)
+  proof ranges.slice_is_within(@leaves, 0, cut)
+  (laps, from) = (@from / period, @from % period)
+  here = flat.distance(@leaves[..cut], laps)
+  var leaves = copy @leaves[cut..]
+  if from + @size > period {
+    proof ranges.travel_is_in_range(@leaves[..cut], laps)
+    proof ranges.travel_is_in_range(@leaves[..cut], laps + 1)
+    leaves.insert(0, Leaf { size: 2, stride: flat.distance(@leaves[..cut], laps + 1) - here })
+  }
+
+  proof trimming_keeps_steps(self, @leaves[..cut], @leaves[cut..], leaves)
+  (Span { leaves, from, size: @size }, here)
+}
+
+// Whether another span has the same steps when it begins at `shift`, and needs no more room.
+spec fn Span.is_like(self, other: Span, shift: Int) -> Bool {
+  other.size == @size
+    and is_within(shift, other.leaves, @leaves)
+    and every step in 0..@size { shift + other.at(step) == @at(step) }
+}
+
+// Trims each span. One of a single step is left out, since it only moves `start`.
+fn trimmed(take spans: List<Span>, edit start: Int) -> List<Span> {
   proved require start + least(spans) >= 0 and start + most(spans) < Int.max_value()
-  claim result.size == combinations(old spans)
-  claim every index: Count { result.position(index) == start + reached(old spans, index) }
+  claim start + least(result) >= 0 and start + most(result) < Int.max_value()
+  claim combinations(result) == combinations(old spans)
+  claim every index: Count {
+    start + reached(result, index) == old start + reached(old spans, index)
+  }
 
   spec all = spans
-  var size = 1
+  spec first = start
+  var kept = List<Span>()
+  for at, span in take spans {
+    invariant start + least(kept) >= first + least(all[..at])
+    invariant start + most(kept) <= first + most(all[..at])
+    invariant combinations(kept) == combinations(all[..at])
+    invariant every index: Count {
+      start + reached(kept, index) == first + reached(all[..at], index)
+    }
+
+    if span.size == 1 {
+      start += span.distance(0)
+    } else {
+      (short, shift) = span.trimmed()
+      start += shift
+      kept.push(short)
+    }
+  }
+
+  kept
+}
+
+// Makes the rows as long as they can be, by taking in each last span whose rows follow one another.
+pub fn Window.new(start: Int, take given: List<Span>) -> Window {
+  proved require combinations(given) <= Int.max_value()
+  proved require start + least(given) >= 0 and start + most(given) < Int.max_value()
+  claim result.size == combinations(old given)
+  claim every index: Count { result.position(index) == start + reached(old given, index) }
+
+  spec all = given
+  var first = start
+  var spans = trimmed(given, edit first), size = 1
   for at, span in spans {
     invariant size == combinations(spans[..at])
 
@@ -167,7 +243,7 @@ pub fn Window.new(start: Int, take spans: List<Span>) -> Window {
     size *= span.size
   }
 
-  var first = start, row_size = 1
+  var row_size = 1
   while spans.last() is some(last) and last.steps_by(row_size) {
     invariant row_size > 0 and size == combinations(spans) * row_size
     invariant first + least(spans) >= 0 and first + most(spans) + row_size <= Int.max_value()
@@ -330,6 +406,52 @@ proof fn is_a_piece(window: Window, row: Int, end: Int, rows: Int) {
   }
 
   row_is_in_range(window.spans, row + rows - 1)
+}
+
+proof fn trimming_keeps_steps(span: Span, slow: [Leaf], fast: [Leaf], leaves: [Leaf]) {
+  require span.leaves == slow + fast, span.size <= elements(fast)
+
+  spec period = elements(fast)
+  spec laps = span.from / period
+  spec from = span.from % period
+  spec here = travel(slow, laps)
+
+  require if from + span.size <= period {
+    leaves == fast
+  } else {
+    leaves.size > 0
+      and leaves[1..] == fast
+      and leaves[0].size == 2
+      and leaves[0].stride == travel(slow, laps + 1) - here
+  }
+
+  claim from + span.size <= elements(leaves) and is_within(here, leaves, span.leaves)
+  claim every step in 0..span.size { here + travel(leaves, from + step) == span.at(step) } by {
+    lemmas.travel_of_joined(slow, fast, span.from + step)
+    lemmas.travel_wraps(fast, laps, from + step)
+    if from + step < period {
+      lemmas.takes_apart(laps, period, from + step)
+    } else {
+      lemmas.takes_apart(laps + 1, period, from + step - period)
+      lemmas.takes_apart(1, period, from + step - period)
+    }
+
+    if from + span.size > period {
+      prove leaves == [leaves[0]] + fast
+      lemmas.travel_of_joined([leaves[0]], fast, from + step)
+    }
+  }
+
+  lemmas.elements_of_joined(slow, fast)
+  ranges.of_joined(slow, fast)
+  ranges.travel_is_in_range(slow, laps)
+  if from + span.size > period {
+    prove leaves == [leaves[0]] + fast
+    prove elements(slow) >= 2
+    lemmas.elements_of_joined([leaves[0]], fast)
+    ranges.of_joined([leaves[0]], fast)
+    ranges.travel_is_in_range(slow, laps + 1)
+  }
 }
 
 // A last span that steps from each row to the end of it only makes the rows longer.

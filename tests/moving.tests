@@ -153,3 +153,17 @@ fn first_three(source: Str, destination: Str) -> List<(Int, Int, Int)> {
   while found.size < 3 and rest.next() is some(move) { found.push(triple(move)) }
   found
 }
+
+test "a thin box may lie anywhere in an axis with many leaves" (seed: u32) {
+  var rng = random.new(seed)
+  sizes = List.filled_by(7, _ => 2 + rng.below(2))
+  across = layouts.column_major(sizes)
+  layout = nest([Layout([3], [across.size]), across])
+  for _ in 0..5 {
+    width = 1 + rng.below(9)
+    corners = List.filled_by(2, _ => rng.below(across.size - width + 1))
+    box = CopyBox { from: [0, corners[0]], to: [1, corners[1]], shape: [2, width] }
+    paste = Paste { source: layout, destination: layout, box }
+    expect layout.box_moves_to(layout, box).list() == paste.wanted_moves()
+  }
+}
