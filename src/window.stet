@@ -214,6 +214,8 @@ fn trimmed(take spans: List<Span>, edit start: Int) -> List<Span> {
       start + reached(kept, index) == first + reached(all[..at], index)
     }
 
+    prove least(all) <= least(all[..at + 1]) and most(all[..at + 1]) <= most(all)
+    prove start + lowest(span.leaves) >= 0 and start + highest(span.leaves) < Int.max_value()
     if span.size == 1 {
       start += span.distance(0)
     } else {
