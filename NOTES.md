@@ -21,6 +21,7 @@ None.
 15. A copy within one storage accepts just what the box copy accepts with that layout and storage on both sides.
 16. Its time goes by the box, however large the storage is, and its memory grows with neither.
 17. The time for a move doesn't grow with the number of leaves or axes, in a copy or by itself.
+18. Where no axis is nested, reordering or flipping the axes of both layouts alike, with the box to match, leaves each copy about as quick. Twice the time is fine.
 
 ## Other rules
 - The last axis counts fastest, as in C and NumPy. CuTe's examples carry over with the axes reversed at every level.
