@@ -19,6 +19,8 @@ part src/moving
 part src/notation
 part src/rearranging
 part src/reshaping
+part src/route_proofs
+part src/routing
 part src/shift_proofs
 part src/shifting
 part src/tile_proofs

@@ -86,12 +86,25 @@ pub fn Layout.box_moves_to(self, destination: Layout, box: CopyBox) -> Moves fai
     }
   }
 
+  @check_move(destination, box)
+  proof box_never_overlaps(destination, box.to, box.shape)
+  @moves_by_index(destination, box)
+}
+
+fn Layout.check_move(self, destination: Layout, box: CopyBox) fails Problem {
+  claim succeeds == @can_move(destination, box)
+  claim if succeeds { destination.never_overlaps() }
+
   check_rank(destination.rank(), @rank())
   @check_box(:source, box.from, box.shape)
   destination.check_box(:destination, box.to, box.shape)
   if not destination.is_safe_to_write() { fail :unsafe_destination }
+}
 
-  proof box_never_overlaps(destination, box.to, box.shape)
+fn Layout.moves_by_index(self, destination: Layout, box: CopyBox) -> Moves {
+  proved require @has_box(box.from, box.shape) and destination.has_box(box.to, box.shape)
+  claim result.are_for(self, destination, box) and result.done() == 0
+
   Moves {
     source: Walk(@window(box.from, box.shape)),
     destination: Walk(destination.window(box.to, box.shape)),
@@ -205,15 +218,43 @@ pub fn Layout.copy_box_to<T: Copy>(
     }
   }
 
-  moves = @box_moves_to(destination, box)
+  @check_move(destination, box)
   @check_storage(:source, storage.size)
   destination.check_storage(:destination, into.size)
   proof box_is_in_storage(self, box.from, box.shape)
   proof box_is_in_storage(destination, box.to, box.shape)
-  spec all = moves
+  if @route(destination, box) is some(route) {
+    proof route_rises(route)
+    route.moves().apply(storage, edit into)
+  } else {
+    proof box_never_overlaps(destination, box.to, box.shape)
+    @moves_by_index(destination, box).apply(storage, edit into)
+  }
+}
+
+fn Moves.apply<T: Copy>(take self, storage: [T], edit into: [T]) fails Problem {
+  from storage
+
+  spec all = old self
+
+  proved require @done() == 0 and every index in 0..@total() {
+    0 <= @from(index) < storage.size and 0 <= @to(index) < into.size
+  }
+
+  proved require every later in 0..@total() {
+    every earlier in 0..later { @to(earlier) != @to(later) }
+  }
+
+  claim succeeds
+  claim every index in 0..all.total() { identical(into[all.to(index)], storage[all.from(index)]) }
+  claim every offset in 0..into.size {
+    identical(into[offset], (old into)[offset])
+      or any index in 0..all.total() { all.to(index) == offset }
+  }
+
   spec before = into
   spec var done = 0
-  for move in take moves {
+  for move in take self {
     invariant _rest.are_like(all) and _rest.done() == done and into.size == before.size
     invariant every index in 0..done { identical(into[all.to(index)], storage[all.from(index)]) }
     invariant every offset in 0..into.size {

@@ -264,6 +264,27 @@ pub fn Window.new(start: Int, take given: List<Span>) -> Window {
   Window { start: first, spans, row_size, size }
 }
 
+// All the elements of some leaves.
+pub fn whole(start: Int, leaves: [Leaf]) -> Window {
+  proved require ranges.fits(start, leaves) and elements(leaves) > 0
+  claim result.size == elements(leaves)
+  claim every index in 0..result.size { result.position(index) == start + travel(leaves, index) }
+
+  var spans = List<Span>()
+  for at, leaf in leaves {
+    invariant combinations(spans) == elements(leaves[..at])
+    invariant least(spans) == lowest(leaves[..at]) and most(spans) == highest(leaves[..at])
+    invariant every index: Count { reached(spans, index) == travel(leaves[..at], index) }
+
+    proof ranges.of_one(leaves, at)
+    proof ranges.slice_is_within(leaves, at, at + 1)
+    prove leaves[at..at + 1] == [leaf]
+    spans.push(Span { leaves: [leaf], from: 0, size: leaf.size })
+  }
+
+  Window(start, spans)
+}
+
 pub fn empty() -> Window {
   claim result.size == 0
 

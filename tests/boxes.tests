@@ -53,6 +53,18 @@ pub fn draw_shift(edit rng: random.Rng) -> Paste {
   draw_box(layout, layout, edit rng)
 }
 
+// A paste in which no axis is nested. The box may be thin along any of them.
+pub fn draw_unnested_paste(edit rng: random.Rng) -> Paste {
+  destination = draw_destination(rng.below(3), edit rng).flattened()
+  source = if rng.below(2) == 0 {
+    destination
+  } else {
+    model.draw(edit rng, destination.rank(), 4, 5)
+  }
+
+  draw_box(source, destination, edit rng)
+}
+
 fn draw_box(source: Layout, destination: Layout, edit rng: random.Rng) -> Paste {
   var box = CopyBox { from: [], to: [], shape: [] }
   for axis in 0..source.rank() {

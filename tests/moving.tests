@@ -21,6 +21,9 @@ expect whole("(4,4):(4,1)", blocks)
 expect whole("(2,3):(0,-1)+2", "(2,3):(1,2)")
   == [(2, 0, 1), (1, 2, 1), (0, 4, 1), (2, 1, 1), (1, 3, 1), (0, 5, 1)]
 
+// A copy would take these in the order of their storage, but moves go with the last axis fastest.
+expect whole("(2,3):(1,2)", "(2,3):(1,2)") == [0, 2, 4, 1, 3, 5].map(offset => (offset, offset, 1))
+
 expect whole("():()+2", "():()+1") == [(2, 1, 1)]
 expect whole("(0,3):(1,1)", "(0,3):(0,0)") == []
 

@@ -1,6 +1,6 @@
 import layouts { CopyBox, Problem, parse, row_major }
 import random
-import ./boxes { blocks, draw_paste }
+import ./boxes { blocks, draw_paste, draw_unnested_paste }
 import ./model { counting }
 
 fn dots(count: Int) -> List<u8> { List.filled(count, u8('.')) }
@@ -24,6 +24,13 @@ test "a box is copied out of blocks" {
   expect into.utf8_lossy() == ".efg.ijk.mno"
 }
 
+test "a box is copied between column-major layouts" {
+  var into = dots(12)
+  box = CopyBox { from: [1, 1], to: [0, 1], shape: [2, 2] }
+  parse("(3,4):(1,3)").copy_box_to(parse("(4,3):(1,4)"), box, "abcdefghijkl".bytes, edit into)
+  expect into.utf8_lossy() == "....ef..hi.."
+}
+
 test "a frame that's stored in blocks leaves their last eight rows alone" {
   stored = parse("((68,16),(120,16)):((30720,16),(256,1))")
   frame = counting(1080 * 1920)
@@ -35,8 +42,8 @@ test "a frame that's stored in blocks leaves their last eight rows alone" {
 
 test "a copy fills the destination's box, and changes no other item" (seed: u32) {
   var rng = random.new(seed)
-  for _ in 0..20 {
-    paste = draw_paste(edit rng)
+  for round in 0..40 {
+    paste = if round < 20 { draw_paste(edit rng) } else { draw_unnested_paste(edit rng) }
     storage = counting(paste.source.storage_size + rng.below(2))
     var into = counting(paste.destination.storage_size + rng.below(2)).map(at => -1 - at)
     var wanted = copy into

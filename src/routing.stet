@@ -1,0 +1,125 @@
+// Copying a box in the order of the destination's storage.
+//
+// The moves that a caller asks for go with the last axis fastest, but a copy may take the elements
+// in any order. Where no axis is nested, it flips each axis that runs backward in the destination,
+// and sorts the axes by their strides there. So it does the same work however they were given.
+part of layouts
+
+// A box's elements in one layout.
+data Track { start: Int, leaves: List<Leaf> }
+
+// The element that's copied after `count` others has that index in both tracks.
+type Route { source: Track, destination: Track }
+  claim flat.same_sizes(@source.leaves, @destination.leaves) and @destination.rises()
+  claim @source.is_sound() and @destination.is_sound()
+
+// Returns none if an axis is nested or the box is empty.
+fn Layout.route(self, destination: Layout, box: CopyBox) -> Route? {
+  proved require @can_move(destination, box) and destination.never_overlaps()
+  claim if result is some(route) { route.is_for(self, destination, box) }
+  claim if result is some(route) and self == destination {
+    route.source.leaves == route.destination.leaves
+  }
+
+  if not (@is_unnested() and destination.is_unnested()) or box.shape.has(0) { return none }
+
+  proof of_unnested(self)
+  proof of_unnested(destination)
+  guide = destination.leaves
+  order = storage_order(box.shape, guide)
+  from = @track(box.from, box.shape, order, guide)
+  to = destination.track(box.to, box.shape, order, guide)
+  proof tracks_have_the_box(from, to, self, destination, box, order)
+
+  // This always holds in a layout that's safe to write to, but it's quicker to check than to prove.
+  if not is_rising(to.leaves) { return none }
+  Route { source: from, destination: to }
+}
+
+fn Layout.is_unnested(self) -> Bool { @outlines.all(outline => outline.leaf_count == 1) }
+
+// The axes along which a box has more than one element, from the longest stride to the shortest.
+fn storage_order(shape: [Int], guide: [Leaf]) -> List<Int> {
+  proved require guide.size == shape.size
+  claim are_long_axes(result, shape)
+
+  var order = List<Int>()
+  for axis, size in shape {
+    invariant are_long_axes(order, shape[..axis])
+
+    if size > 1 { order.push(axis) }
+  }
+
+  spec unsorted = order
+  order.sort_by(axis => if guide[axis].stride < 0 {
+    guide[axis].stride
+  } else {
+    -guide[axis].stride
+  })
+
+  proof sorting_keeps_long_axes(order, unsorted, shape)
+  order
+}
+
+// Takes a box's axes in this order, and flips those on which `guide` runs backward.
+fn Layout.track(self, corner: [Int], shape: [Int], order: [Int], guide: [Leaf]) -> Track {
+  proved require @is_unnested() and @has_box(corner, shape) and not shape.has(0)
+  proved require are_long_axes(order, shape) and guide.size == shape.size
+  claim result.follows(self, corner, shape, order, guide)
+
+  proof of_unnested(self)
+  spec entry = entry_of(corner, shape, guide)
+  var start = @start
+  for axis, leaf in @leaves {
+    invariant start == @start + dot(entry[..axis], strides_of(@leaves)[..axis])
+    invariant lowest(@leaves[..axis]) <= start - @start <= highest(@leaves[..axis])
+
+    steps = corner[axis] + if guide[axis].stride < 0 { shape[axis] - 1 } else { 0 }
+    proof ranges.steps_are_in_reach(leaf, steps)
+    proof ranges.slice_is_within(@leaves, 0, axis + 1)
+    start += steps * leaf.stride
+  }
+
+  prove every axis in order { @leaves[axis].stride > Int.min_value() } by {
+    ranges.of_one(@leaves, axis)
+    ranges.steps_are_in_reach(@leaves[axis], 1)
+  }
+
+  leaves = order.map(axis => {
+    stride = @leaves[axis].stride
+    Leaf { size: shape[axis], stride: if guide[axis].stride < 0 { -stride } else { stride } }
+  })
+
+  Track { start, leaves }
+}
+
+// Whether each leaf steps past all that the faster ones reach.
+fn is_rising(leaves: [Leaf]) -> Bool {
+  proved require highest(leaves) <= Int.max_value()
+  claim if result { climbs(leaves) }
+
+  var reach = 0
+  for at, leaf in reverse leaves {
+    invariant reach == highest(leaves[at..]) and climbs(leaves[at..])
+
+    if leaf.stride <= reach { return false }
+    proof ranges.slice_is_within(leaves, at, leaves.size)
+    prove leaves[at..][1..] == leaves[at + 1..]
+    reach += max(leaf.size - 1, 0) * leaf.stride
+  }
+
+  true
+}
+
+fn Route.moves(self) -> Moves {
+  claim result.done() == 0 and result.total() == @total()
+  claim every count in 0..@total() {
+    result.from(count) == @from(count) and result.to(count) == @to(count)
+  }
+
+  proof lemmas.same_sizes_same_elements(@source.leaves, @destination.leaves)
+  Moves {
+    source: Walk(windows.whole(@source.start, @source.leaves)),
+    destination: Walk(windows.whole(@destination.start, @destination.leaves)),
+  }
+}
