@@ -224,8 +224,7 @@ pub fn Layout.copy_box_to<T: Copy>(
   proof box_is_in_storage(self, box.from, box.shape)
   proof box_is_in_storage(destination, box.to, box.shape)
   if @route(destination, box) is some(route) {
-    proof route_rises(route)
-    route.moves().apply(storage, edit into)
+    route.apply(storage, edit into)
   } else {
     proof box_never_overlaps(destination, box.to, box.shape)
     @moves_by_index(destination, box).apply(storage, edit into)

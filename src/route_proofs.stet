@@ -27,6 +27,22 @@ spec fn Route.is_for(self, source: Layout, destination: Layout, box: CopyBox) ->
   have_box(@source, @destination, source, destination, box)
 }
 
+spec fn Route.has_line(self, line: Line) -> Bool {
+  from = @source.leaves.last() else return false
+  to = @destination.leaves.last() else return false
+  line.size == to.size and line.from == from.stride and line.to == to.stride
+}
+
+spec fn Route.has_line_starts(self, starts: Moves) -> Bool {
+  slower = @destination.leaves.size - 1
+  slower >= 0
+    and starts.total() == elements(@destination.leaves[..slower])
+    and every index in 0..starts.total() {
+      starts.from(index) == @source.start + travel(@source.leaves[..slower], index)
+        and starts.to(index) == @destination.start + travel(@destination.leaves[..slower], index)
+    }
+}
+
 // Whether two tracks pair up each element of a box, and no others.
 spec fn have_box(
   from: Track,
@@ -399,5 +415,32 @@ proof fn climbing_leaves_rise(leaves: [Leaf], a: Int, b: Int) {
     ranges.travel_is_in_range(fast, a % period)
     prove travel([slowest], a / period) == a / period * slowest.stride
     prove travel([slowest], b / period) == b / period * slowest.stride
+  }
+}
+
+// A line's second element lies between its first and the next line's, so no two starts touch.
+proof fn is_a_line(route: Route, line: Line, starts: Moves, lines: Int, start: Move) {
+  require route.has_line(line), route.has_line_starts(starts), starts.has_move(lines, start)
+
+  spec first = lines * line.size
+
+  claim start.size == 1 and 0 <= first < first + line.size <= route.total()
+  claim route.total() == starts.total() * line.size
+  claim route.from(first) == start.from and route.to(first) == start.to
+  claim every count in first..first + line.size {
+    route.from(count) == start.from + (count - first) * line.from
+      and route.to(count) == start.to + (count - first) * line.to
+  } by {
+    lemmas.takes_apart(lines, line.size, count - first)
+  }
+
+  prove starts.from(lines) == start.from and starts.to(lines) == start.to
+  lemmas.takes_apart(lines, line.size, 0)
+  if start.size > 1 {
+    prove starts.to(lines + 1) == start.to + 1
+    lemmas.takes_apart(lines + 1, line.size, 0)
+    prove first + line.size < route.total()
+    climbing_leaves_rise(route.destination.leaves, first, first + 1)
+    climbing_leaves_rise(route.destination.leaves, first + 1, first + line.size)
   }
 }

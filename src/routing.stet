@@ -13,6 +13,9 @@ type Route { source: Track, destination: Track }
   claim flat.same_sizes(@source.leaves, @destination.leaves) and @destination.rises()
   claim @source.is_sound() and @destination.is_sound()
 
+// A route's fastest axis, with its stride in each storage.
+data Line { size: Count, from: Int, to: Int }
+
 // Returns none if an axis is nested or the box is empty.
 fn Layout.route(self, destination: Layout, box: CopyBox) -> Route? {
   proved require @can_move(destination, box) and destination.never_overlaps()
@@ -122,4 +125,84 @@ fn Route.moves(self) -> Moves {
     source: Walk(windows.whole(@source.start, @source.leaves)),
     destination: Walk(windows.whole(@destination.start, @destination.leaves)),
   }
+}
+
+fn Route.apply<T: Copy>(self, storage: [T], edit into: [T]) fails Problem {
+  from storage
+
+  proved require every count in 0..@total() {
+    0 <= @from(count) < storage.size and 0 <= @to(count) < into.size
+  }
+
+  claim succeeds
+  claim every count in 0..@total() { identical(into[@to(count)], storage[@from(count)]) }
+  claim every offset in 0..into.size {
+    identical(into[offset], (old into)[offset]) or any count in 0..@total() { @to(count) == offset }
+  }
+
+  proof route_rises(self)
+  line = @line() else return @moves().apply(storage, edit into)
+
+  // A transposing copy waits for memory at every item, and a short loop waits for many at once.
+  starts = @line_starts()
+  spec all = starts
+  spec before = into
+  spec var lines = 0
+  spec var done = 0
+  for start in take starts {
+    invariant _rest.are_like(all) and _rest.done() == lines and done == lines * line.size
+    invariant into.size == before.size and 0 <= done <= @total()
+    invariant every count in 0..done { identical(into[@to(count)], storage[@from(count)]) }
+    invariant every offset in 0..into.size {
+      identical(into[offset], before[offset]) or any count in 0..done { @to(count) == offset }
+    }
+
+    prove all.has_move(lines, start)
+    proof is_a_line(self, line, all, lines, start)
+    spec first = done
+    for step in 0..line.size {
+      invariant into.size == before.size and done == first + step
+      invariant every count in 0..done { identical(into[@to(count)], storage[@from(count)]) }
+      invariant every offset in 0..into.size {
+        identical(into[offset], before[offset]) or any count in 0..done { @to(count) == offset }
+      }
+
+      prove @from(done) == start.from + step * line.from and @to(done) == start.to + step * line.to
+      line.move_at(start, step).apply(storage, edit into)
+      spec done += 1
+    }
+
+    spec lines += 1
+  }
+}
+
+// Returns none if the fastest axis is a run in both storages, or there's no axis.
+fn Route.line(self) -> Line? {
+  claim if result is some(line) { @has_line(line) }
+
+  (from, to) = (try @source.leaves.last(), try @destination.leaves.last())
+  if from.stride == 1 and to.stride == 1 { return none }
+  Line { size: to.size, from: from.stride, to: to.stride }
+}
+
+// A move for the first element of each line.
+fn Route.line_starts(self) -> Moves {
+  proved require @destination.leaves.size > 0
+  claim result.done() == 0 and @has_line_starts(result)
+
+  slower = @destination.leaves.size - 1
+  proof ranges.slice_is_within(@source.leaves, 0, slower)
+  proof ranges.slice_is_within(@destination.leaves, 0, slower)
+  proof lemmas.same_sizes_same_elements(@source.leaves[..slower], @destination.leaves[..slower])
+  Moves {
+    source: Walk(windows.whole(@source.start, @source.leaves[..slower])),
+    destination: Walk(windows.whole(@destination.start, @destination.leaves[..slower])),
+  }
+}
+
+fn Line.move_at(self, start: Move, step: Int) -> Move {
+  proved require start.from >= 0 and 0 <= start.from + step * @from <= Int.max_value()
+  proved require start.to >= 0 and 0 <= start.to + step * @to <= Int.max_value()
+
+  Move { from: start.from + step * @from, to: start.to + step * @to, size: 1 }
 }
