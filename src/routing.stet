@@ -114,16 +114,17 @@ fn is_rising(leaves: [Leaf]) -> Bool {
   true
 }
 
-fn Route.moves(self) -> Moves {
-  claim result.done() == 0 and result.total() == @total()
-  claim every count in 0..@total() {
-    result.from(count) == @from(count) and result.to(count) == @to(count)
+fn Track.moves_to(self, other: Track) -> Moves {
+  proved require @is_sound() and other.is_sound() and flat.same_sizes(@leaves, other.leaves)
+  claim result.done() == 0 and result.total() == other.size()
+  claim every count in 0..other.size() {
+    result.from(count) == @at(count) and result.to(count) == other.at(count)
   }
 
-  proof lemmas.same_sizes_same_elements(@source.leaves, @destination.leaves)
+  proof lemmas.same_sizes_same_elements(@leaves, other.leaves)
   Moves {
-    source: Walk(windows.whole(@source.start, @source.leaves)),
-    destination: Walk(windows.whole(@destination.start, @destination.leaves)),
+    source: Walk(windows.whole(@start, @leaves)),
+    destination: Walk(windows.whole(other.start, other.leaves)),
   }
 }
 
@@ -141,7 +142,7 @@ fn Route.apply<T: Copy>(self, storage: [T], edit into: [T]) fails Problem {
   }
 
   proof route_rises(self)
-  line = @line() else return @moves().apply(storage, edit into)
+  line = @line() else return @source.moves_to(@destination).apply(storage, edit into)
 
   // A transposing copy waits for memory at every item, and a short loop waits for many at once.
   starts = @line_starts()

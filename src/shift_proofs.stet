@@ -10,7 +10,7 @@ spec fn Shift.from(self, count: Int) -> Int { image_in(@mirror, @moves.from(coun
 
 spec fn Shift.to(self, count: Int) -> Int { image_in(@mirror, @moves.to(count)) }
 
-// That element's index in the box.
+// That element's index in the box, or its place on a route.
 spec fn Shift.index(self, count: Int) -> Int {
   if @mirror is none { count } else { @moves.total() - 1 - count }
 }
@@ -35,7 +35,31 @@ spec fn Shift.is_safe(self) -> Bool {
   }
 }
 
-// Whether a shift has each element of this box.
+// Whether a shift has each element of this box and no others, in any order.
+spec fn Shift.covers(self, layout: Layout, box: CopyBox) -> Bool {
+  layout.can_move(layout, box)
+    and (every index in 0..product(box.shape) {
+      any count in 0..@moves.total() {
+        @from(count) == layout.position_in(box.from, box.shape, index)
+          and @to(count) == layout.position_in(box.to, box.shape, index)
+      }
+    })
+    and every count in 0..@moves.total() {
+      any index in 0..product(box.shape) {
+        @from(count) == layout.position_in(box.from, box.shape, index)
+          and @to(count) == layout.position_in(box.to, box.shape, index)
+      }
+    }
+}
+
+// Whether it goes along this route, one way or the other.
+spec fn Shift.follows(self, route: Route) -> Bool {
+  @moves.total() == route.total() and every count in 0..@moves.total() {
+    @from(count) == route.from(@index(count)) and @to(count) == route.to(@index(count))
+  }
+}
+
+// Whether it goes by the indexes of this box, one way or the other.
 spec fn Shift.is_for(self, layout: Layout, box: CopyBox) -> Bool {
   layout.can_move(layout, box)
     and @moves.total() == product(box.shape)
@@ -84,9 +108,54 @@ proof fn move_is_clear(shift: Shift, done: Int, move: Move, size: Int) {
 // Going from a count to an index twice leads back, so each index has its turn.
 proof fn shift_has_every_index(shift: Shift, layout: Layout, box: CopyBox) {
   require shift.is_for(layout, box)
-  claim every index in 0..product(box.shape) {
+  claim shift.covers(layout, box)
+
+  prove every index in 0..product(box.shape) {
     layout.position_in(box.from, box.shape, index) == shift.from(shift.index(index))
       and layout.position_in(box.to, box.shape, index) == shift.to(shift.index(index))
+  }
+}
+
+proof fn shift_covers_its_route(shift: Shift, route: Route, layout: Layout, box: CopyBox) {
+  require shift.follows(route), route.is_for(layout, layout, box), layout.can_move(layout, box)
+  claim shift.covers(layout, box)
+
+  prove every count in 0..route.total() {
+    route.from(count) == shift.from(shift.index(count))
+      and route.to(count) == shift.to(shift.index(count))
+  }
+}
+
+// A shift toward lower offsets reads above all that it has written, and one toward higher offsets
+// reads below.
+proof fn shift_on_route_is_safe(shift: Shift, route: Route) {
+  require shift.follows(route), route.source.leaves == route.destination.leaves
+  require (shift.mirror is none) == (route.destination.start <= route.source.start)
+  claim shift.is_safe()
+
+  prove every later in 0..shift.moves.total() {
+    every earlier in 0..later {
+      shift.to(earlier) != shift.from(later) and shift.to(earlier) != shift.to(later)
+    }
+  } by {
+    (a, b) = (shift.index(earlier), shift.index(later))
+    climbing_leaves_rise(route.destination.leaves, min(a, b), max(a, b))
+  }
+}
+
+proof fn route_is_mirrored(route: Route) {
+  require route.source.leaves == route.destination.leaves
+
+  spec last = route.total() - 1
+
+  claim every count in 0..route.total() {
+    route.to(count) + route.from(last - count) == route.from(0) + route.to(last)
+      and route.from(count) + route.to(last - count) == route.from(0) + route.to(last)
+      and 0 <= min(route.from(count), route.to(count))
+      and max(route.from(count), route.to(count)) < Int.max_value()
+  } by {
+    lemmas.travel_is_symmetric(route.source.leaves, count)
+    ranges.travel_is_in_range(route.source.leaves, count)
   }
 }
 

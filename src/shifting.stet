@@ -7,6 +7,9 @@
 // Moves only come first to last, but a layout is symmetric: the element that's some indexes before
 // the last is as far from it as the one that many after the first, in the opposite direction. So
 // the moves of a box's mirror image, mirrored back, are the box's own from last to first.
+//
+// Where no axis is nested, the box goes along a route instead, on which the offsets only rise.
+// Every element then shifts by the same distance in storage, and the direction goes by that.
 part of layouts
 
 // The moves of a box within one layout, in an order that's safe. If there's a mirror, `moves` are
@@ -19,7 +22,7 @@ type Shift { moves: Moves, mirror: Mirror? }
       and 0 <= image_in(@mirror, @moves.to(index)) <= Int.max_value()
   }
 
-// The offsets of a layout's first and last elements.
+// Two offsets that are each other's image, such as those of a layout's first and last elements.
 type Mirror { first: Count, last: Count }
 
 // Copies a box to another place in this layout, and duplicates neither the storage nor the box.
@@ -63,23 +66,57 @@ pub fn Layout.copy_box_within<T: Copy>(self, box: CopyBox, edit storage: [T]) fa
     move.apply_within(edit storage)
     spec done += move.size
   }
-
-  proof shift_has_every_index(all, self, box)
 }
 
 fn Layout.shift(self, box: CopyBox) -> Shift fails Problem {
   claim succeeds == @can_move(self, box)
   claim if succeeds {
-    result.moves.done() == 0 and result.is_for(self, box) and result.is_safe()
+    result.moves.done() == 0 and result.covers(self, box) and result.is_safe()
   }
 
   claim if succeeds { result.is_below(@storage_size) }
 
-  moves = @box_moves_to(self, box)
+  @check_move(self, box)
+  proof box_is_in_storage(self, box.from, box.shape)
+  proof box_is_in_storage(self, box.to, box.shape)
+  if @route(self, box) is some(route) {
+    along = route.shift()
+    proof shift_covers_its_route(along, route, self, box)
+    return along
+  }
+
+  by_index = @shift_by_index(box)
+  proof shift_has_every_index(by_index, self, box)
+  by_index
+}
+
+fn Route.shift(self) -> Shift {
+  proved require @source.leaves == @destination.leaves
+  claim result.moves.done() == 0 and result.follows(self) and result.is_safe()
+
+  if @destination.start <= @source.start {
+    forward = Shift { moves: @source.moves_to(@destination), mirror: none }
+    proof shift_on_route_is_safe(forward, self)
+    return forward
+  }
+
+  // Each of the two places is the other's mirror image.
+  proof route_is_mirrored(self)
+  last = @destination.start + flat.distance(@destination.leaves, size_of(@destination.leaves) - 1)
+  mirror = Mirror { first: @source.start, last }
+  backward = Shift { moves: @destination.moves_to(@source), mirror }
+  proof shift_on_route_is_safe(backward, self)
+  backward
+}
+
+fn Layout.shift_by_index(self, box: CopyBox) -> Shift {
+  proved require @can_move(self, box) and @never_overlaps()
+  claim result.moves.done() == 0 and result.is_for(self, box) and result.is_safe()
+
   proof box_is_in_storage(self, box.from, box.shape)
   proof box_is_in_storage(self, box.to, box.shape)
   if box.to <= box.from or @size == 0 {
-    forward = Shift { moves, mirror: none }
+    forward = Shift { moves: @moves_by_index(self, box), mirror: none }
 
     // Each element goes to an index that no later element is read from.
     proof shift_is_safe(forward, self, box)
@@ -92,12 +129,12 @@ fn Layout.shift(self, box: CopyBox) -> Shift fails Problem {
     shape: box.shape,
   }
 
-  mirror = Mirror { first: @start, last: @offset(@size - 1) }
+  mirror = Mirror { first: @start, last: @start + flat.distance(@leaves, @size - 1) }
   proof box_is_mirrored(self, box.from, image.from, box.shape)
   proof box_is_mirrored(self, box.to, image.to, box.shape)
   proof box_is_in_storage(self, image.from, box.shape)
   proof box_is_in_storage(self, image.to, box.shape)
-  backward = Shift { moves: @box_moves_to(self, image), mirror }
+  backward = Shift { moves: @moves_by_index(self, image), mirror }
   proof shift_is_safe(backward, self, box)
   backward
 }

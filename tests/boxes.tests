@@ -65,6 +65,11 @@ pub fn draw_unnested_paste(edit rng: random.Rng) -> Paste {
   draw_box(source, destination, edit rng)
 }
 
+pub fn draw_unnested_shift(edit rng: random.Rng) -> Paste {
+  layout = draw_destination(rng.below(3), edit rng).flattened()
+  draw_box(layout, layout, edit rng)
+}
+
 fn draw_box(source: Layout, destination: Layout, edit rng: random.Rng) -> Paste {
   var box = CopyBox { from: [], to: [], shape: [] }
   for axis in 0..source.rank() {

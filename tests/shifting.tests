@@ -1,6 +1,6 @@
 import layouts { CopyBox, Layout, Problem, parse, row_major }
 import random
-import ./boxes { Paste, blocks, draw_shift }
+import ./boxes { Paste, blocks, draw_shift, draw_unnested_shift }
 import ./model { Sample, coordinates_of, counting }
 
 const grid = "(4,6):(6,1)"
@@ -55,6 +55,12 @@ test "a box that overlaps its new place isn't smeared" {
   expect shifted("((2,3)):((1,2))", [5], [0], [1], "abcdef") == "aeabcd"
 }
 
+test "nor is one in a column-major or a mirrored picture" {
+  expect shifted("(3,4):(1,3)", [2, 3], [0, 1], [1, 0], "abcdefghijkl") == "adedghgjkjkl"
+  expect shifted("(3,4):(1,3)", [2, 3], [1, 0], [0, 1], "abcdefghijkl") == "abcbcfefihil"
+  expect shifted("(2,4):(4,-1)+3", [2, 3], [0, 0], [0, 1], "abcdefgh") == "bcddfghh"
+}
+
 // Each element's item is read from storage that no copy has touched.
 fn check_shift(shift: Paste, storage_size: Int) {
   before = counting(storage_size)
@@ -66,8 +72,8 @@ fn check_shift(shift: Paste, storage_size: Int) {
 
 test "each element gets what its source held beforehand, and no other item changes" (seed: u32) {
   var rng = random.new(seed)
-  for _ in 0..20 {
-    shift = draw_shift(edit rng)
+  for round in 0..40 {
+    shift = if round < 20 { draw_shift(edit rng) } else { draw_unnested_shift(edit rng) }
     check_shift(shift, shift.source.storage_size + rng.below(2))
   }
 }
