@@ -16,7 +16,17 @@ pub fn Layout.rank(self) -> Int {
 pub fn Layout.shape(self) -> List<Int> {
   claim result == @dimensions()
 
-  @axes().map(axis => size_of(axis.leaves))
+  var sizes = List<Int>(), first = 0
+  for at, outline in @outlines {
+    invariant first == leaf_total(@outlines[..at]) and sizes == @dimensions()[..at]
+
+    proof part_fits(self, at)
+    prove @leaves[first..first + outline.leaf_count] == @parts()[at].leaves
+    sizes.push(size_of(@leaves[first..first + outline.leaf_count]))
+    first += outline.leaf_count
+  }
+
+  sizes
 }
 
 // The offset of the element at one coordinate for each top-level axis. The coordinate of a nested

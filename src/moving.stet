@@ -374,11 +374,16 @@ fn Layout.window(self, corner: [Int], shape: [Int]) -> Window {
     return windows.empty()
   }
 
-  var spans = List<Span>()
-  for at, axis in @axes() {
+  var spans = List<Span>(), first = 0
+  for at, outline in @outlines {
+    invariant first == leaf_total(@outlines[..at])
     invariant are_spans_of(spans, @parts()[..at], corner[..at], shape[..at])
 
-    spans.push(Span(axis.leaves, corner[at], shape[at]))
+    leaves = @leaves[first..first + outline.leaf_count]
+    proof part_fits(self, at)
+    prove leaves == @parts()[at].leaves
+    spans.push(Span(leaves, corner[at], shape[at]))
+    first += leaves.size
   }
 
   proof spans_fit(spans, @parts(), corner, shape)
