@@ -117,7 +117,13 @@ pub fn Span.distance(self, step: Int) -> Int {
   claim result == @at(step) and lowest(@leaves) <= result <= highest(@leaves)
 
   proof ranges.travel_is_in_range(@leaves, @from + step)
-  flat.distance(@leaves, @from + step)
+
+  // Most spans have one leaf, which needs no division.
+  if @leaves is [leaf] {
+    (@from + step) * leaf.stride
+  } else {
+    flat.distance(@leaves, @from + step)
+  }
 }
 
 fn Span.fastest(self) -> Leaf { @leaves[@leaves.size - 1] }
@@ -206,6 +212,7 @@ fn trimmed(take spans: List<Span>, edit start: Int) -> List<Span> {
   spec all = spans
   spec first = start
   var kept = List<Span>()
+  kept.reserve(spans.size)
   for at, span in take spans {
     invariant start + least(kept) >= first + least(all[..at])
     invariant start + most(kept) <= first + most(all[..at])
