@@ -74,13 +74,16 @@ spec fn are_long_axes(order: [Int], shape: [Int]) -> Bool {
     and every axis in 0..shape.size { shape[axis] <= 1 or order.has(axis) }
 }
 
-proof fn sorting_keeps_long_axes(order: [Int], unsorted: [Int], shape: [Int]) {
-  require is_permutation(order, unsorted), are_long_axes(unsorted, shape)
-  claim are_long_axes(order, shape)
+proof fn one_more_long_axis(order: [Int], shape: [Int], place: Int) {
+  spec last = shape.size - 1
 
-  prove unsorted.all_distinct(axis => axis)
+  require last >= 0, shape[last] > 1, are_long_axes(order, shape[..last]), 0 <= place <= order.size
 
-  permutation_distinct(order, unsorted, axis => axis)
+  claim are_long_axes(order[..place] + [last] + order[place..], shape)
+}
+
+spec fn Layout.has_leaves_for_axes(self) -> Bool {
+  every outline in @outlines { outline.leaf_count == 1 }
 }
 
 spec fn strides_of(leaves: [Leaf]) -> [Int] { leaves.map(leaf => leaf.stride) }
@@ -125,7 +128,7 @@ spec fn Track.follows(
   order: [Int],
   guide: [Leaf],
 ) -> Bool {
-  (every outline in layout.outlines { outline.leaf_count == 1 })
+  layout.has_leaves_for_axes()
     and layout.has_box(corner, shape)
     and layout.leaves.size == shape.size
     and guide.size == shape.size
@@ -259,7 +262,7 @@ proof fn element_has_its_turn(
 }
 
 proof fn unnested_box(layout: Layout, corner: [Int], shape: [Int], index: Int) {
-  require every outline in layout.outlines { outline.leaf_count == 1 }
+  require layout.has_leaves_for_axes()
   require layout.has_box(corner, shape), layout.leaves.size == shape.size
   require 0 <= index < product(shape)
 

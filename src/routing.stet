@@ -18,7 +18,8 @@ data Line { size: Count, from: Int, to: Int }
 
 // Returns none if an axis is nested or the box is empty.
 fn Layout.route(self, destination: Layout, box: CopyBox) -> Route? {
-  proved require @can_move(destination, box) and destination.never_overlaps()
+  proved require @has_box(box.from, box.shape) and destination.has_box(box.to, box.shape)
+  proved require destination.never_overlaps()
   claim if result is some(route) { route.is_for(self, destination, box) }
   claim if result is some(route) and self == destination {
     route.source.leaves == route.destination.leaves
@@ -39,7 +40,11 @@ fn Layout.route(self, destination: Layout, box: CopyBox) -> Route? {
   Route { source: from, destination: to }
 }
 
-fn Layout.is_unnested(self) -> Bool { @outlines.all(outline => outline.leaf_count == 1) }
+fn Layout.is_unnested(self) -> Bool {
+  claim result == @has_leaves_for_axes()
+
+  @outlines.all(outline => outline.leaf_count == 1)
+}
 
 // The axes along which a box has more than one element, from the longest stride to the shortest.
 fn storage_order(shape: [Int], guide: [Leaf]) -> List<Int> {
@@ -50,23 +55,21 @@ fn storage_order(shape: [Int], guide: [Leaf]) -> List<Int> {
   for axis, size in shape {
     invariant are_long_axes(order, shape[..axis])
 
-    if size > 1 { order.push(axis) }
+    if size <= 1 { continue }
+    place = order.count(other => is_longer(guide[other].stride, guide[axis].stride))
+    proof one_more_long_axis(order, shape[..axis + 1], place)
+    order.insert(place, axis)
   }
 
-  spec unsorted = order
-  order.sort_by(axis => if guide[axis].stride < 0 {
-    guide[axis].stride
-  } else {
-    -guide[axis].stride
-  })
-
-  proof sorting_keeps_long_axes(order, unsorted, shape)
   order
 }
 
+// Compares two strides, ignoring their signs.
+fn is_longer(a: Int, b: Int) -> Bool { max(i128(a), -i128(a)) > max(i128(b), -i128(b)) }
+
 // Takes a box's axes in this order, and flips those on which `guide` runs backward.
 fn Layout.track(self, corner: [Int], shape: [Int], order: [Int], guide: [Leaf]) -> Track {
-  proved require @is_unnested() and @has_box(corner, shape) and not shape.has(0)
+  proved require @has_leaves_for_axes() and @has_box(corner, shape) and not shape.has(0)
   proved require are_long_axes(order, shape) and guide.size == shape.size
   claim result.follows(self, corner, shape, order, guide)
 

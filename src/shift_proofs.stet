@@ -35,9 +35,14 @@ spec fn Shift.is_safe(self) -> Bool {
   }
 }
 
+// Whether a box lies inside the layout both where it is and where it goes.
+spec fn Layout.has_places(self, box: CopyBox) -> Bool {
+  @has_box(box.from, box.shape) and @has_box(box.to, box.shape)
+}
+
 // Whether a shift has each element of this box and no others, in any order.
 spec fn Shift.covers(self, layout: Layout, box: CopyBox) -> Bool {
-  layout.can_move(layout, box)
+  layout.has_places(box)
     and (every index in 0..product(box.shape) {
       any count in 0..@moves.total() {
         @from(count) == layout.position_in(box.from, box.shape, index)
@@ -61,7 +66,7 @@ spec fn Shift.follows(self, route: Route) -> Bool {
 
 // Whether it goes by the indexes of this box, one way or the other.
 spec fn Shift.is_for(self, layout: Layout, box: CopyBox) -> Bool {
-  layout.can_move(layout, box)
+  layout.has_places(box)
     and @moves.total() == product(box.shape)
     and every count in 0..@moves.total() {
       @from(count) == layout.position_in(box.from, box.shape, @index(count))
@@ -117,7 +122,7 @@ proof fn shift_has_every_index(shift: Shift, layout: Layout, box: CopyBox) {
 }
 
 proof fn shift_covers_its_route(shift: Shift, route: Route, layout: Layout, box: CopyBox) {
-  require shift.follows(route), route.is_for(layout, layout, box), layout.can_move(layout, box)
+  require shift.follows(route), route.is_for(layout, layout, box), layout.has_places(box)
   claim shift.covers(layout, box)
 
   prove every count in 0..route.total() {

@@ -110,7 +110,7 @@ fn Route.shift(self) -> Shift {
 }
 
 fn Layout.shift_by_index(self, box: CopyBox) -> Shift {
-  proved require @can_move(self, box) and @never_overlaps()
+  proved require @has_places(box) and @never_overlaps()
   claim result.moves.done() == 0 and result.is_for(self, box) and result.is_safe()
 
   proof box_is_in_storage(self, box.from, box.shape)
