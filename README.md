@@ -71,6 +71,20 @@ A `Move` is `size` items, from the offset `from` to the offset `to`. Moves come 
 
 Any layout may be a source, so a stride of 0 repeats a row or fills a box. A destination has to be *safe to write to*, even for an empty box: it's empty, or each stride steps past all that the smaller ones reach, ignoring signs and leaves of size 1. **That turns away a few layouts whose strides cross without overlapping,** such as `(3,2):(2,3)`, and some slices of nested axes.
 
+**Picking both storages from one list by computed indexes duplicates the source on every call,** with no warning. Given `frames[i % 2]` and `edit frames[1 - i % 2]`, Stet can't tell that they differ, so it copies the whole frame before the package is called. Use `edit_two`, which copies nothing:
+
+```stet
+fn alternate(screen: layouts.Layout, box: layouts.CopyBox, edit frames: [List<Int>]) {
+  for i in 0..100 {
+    frames.edit_two(i % 2, 1 - i % 2, (shown, next) => {
+      screen.copy_box_to(screen, box, shown, edit next)
+    })
+  }
+}
+```
+
+Fixed indexes are quick too, so you can also copy from `frames[0]` to `edit frames[1]`, and then call `frames.swap(0, 1)`.
+
 ## Copying within one storage
 `copy_box_within` copies a box to another place in the same layout and storage, as when you stamp a tile or scroll. It accepts just what `copy_box_to` would with that layout and storage on both sides, but duplicates neither the storage nor the box. Its time goes by the box, and its memory grows with neither.
 

@@ -1,6 +1,6 @@
 #!/bin/sh
 # Adds the package to a new project, as a user would. Nothing may be warned of, and the README's
-# example has to be released and print what it says, beside copies of the user's own types.
+# examples have to be released and print what they say, beside copies of the user's own types.
 set -eu
 package=$(pwd)
 scratch=$(mktemp -d)
@@ -11,15 +11,26 @@ cd "$scratch/user"
 stet add "$package" local/layouts > ../added 2>&1 || { cat ../added; exit 1; }
 if grep -i 'panic\|guard\|terminate\|not proved' ../added; then exit 1; fi
 
-# The example's last line closes `main`, so it's left off until these lines are in.
-awk '/^```/ { inside = /stet/; next } inside' "$package/README.md" | sed '$d' > src/main.stet
+example() {
+  awk -v wanted="$1" '/^```/ { inside = /stet/ && ++seen == wanted; next } inside' \
+    "$package/README.md"
+}
+
+# The first example's last line closes `main`, so it's left off until these lines are in.
+example 1 | sed '$d' > src/main.stet
 cat >> src/main.stet <<'END'
 
   turned = layouts.row_major([2, 2]).transposed()
   words: List<Text> = ["a", "b", "c", "d"]
   Console.print("{turned.gather(words)} {turned.gather([0.5, 1.5, 2.5, 3.5])}")
+
+  var frames: List<List<Int>> = [[1, 2, 3], [4, 5, 6]]
+  alternate(layouts.row_major([3]), layouts.CopyBox { from: [0], to: [1], shape: [2] }, edit frames)
+  Console.print("{frames}")
 }
+
 END
+example 2 >> src/main.stet
 
 stet release
 out/main > ../printed
@@ -32,4 +43,5 @@ diff - ../printed <<'END'
 ....hihijknonopq..
 ....hihhijkonnopq.
 ["a", "c", "b", "d"] [0.5, 2.5, 1.5, 3.5]
+[[1, 4, 1], [4, 1, 4]]
 END
