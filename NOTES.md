@@ -22,12 +22,14 @@ None.
 16. Its time goes by the box, however large the storage is, and its memory grows with neither.
 17. The time for a move doesn't grow with the number of leaves or axes, in a copy or by itself.
 18. Where no axis is nested, reordering or flipping the axes of both layouts alike, with the box to match, leaves each copy about as quick. Twice the time is fine.
+19. If the outer layout merges to at most two leaves, a composition is never refused when keeping or splitting the inner leaves will do, as they are or merged within every axis.
 
 ## Other rules
 - The last axis counts fastest, as in C and NumPy. CuTe's examples carry over with the axes reversed at every level.
 - A free reshape has one stride for each axis that was asked for. One that only a nested axis could express needs a copy.
 - `tiled` refuses a tile that doesn't divide its axis. Slice off the ragged edge first.
-- A composition whose carries only cancel by coincidence may be refused, as `(6,2,3):(3,0,1)` after `3:7+4` is, though it equals `3:4+1`. That takes an outer layout that merges to three or more leaves.
+- Any composition that rule 19 doesn't cover, or a division, may be refused though it has an answer. `(4,4):(1,4)` composed with `((2,3)):((3,6))` is, though by coincidence it equals `((3,2)):((3,9))`.
+- So may one whose carries only cancel by coincidence, as `(6,2,3):(3,0,1)` composed with `3:7+4` is, though it equals `3:4+1`.
 - Such a coincidence isn't used to keep the inner leaves either. `(2,2,3):(3,0,1)` after `((3,2)):((2,1))+3` has them merged and split anew, to `((2,3)):((3,1))`, though `((3,2)):((2,1))` has the same offsets.
 - When a composition has to merge the inner leaves, it merges those of every axis.
 - `index_of` may refuse a layout whose strides cross, such as `(3,2):(2,3)`, even if no two elements share an offset.

@@ -64,6 +64,9 @@ An axis may be nested. `(2,(3,4)):(100,(1,3))` has the shape `[2, 12]`, and its 
 
 A call that's refused fails with a `Problem`, which prints its reason. Only `gather`, a copy and a loop over runs or moves take longer for more elements. `gather` makes room for `size` items however small the storage is, so check the size of a layout that comes from outside.
 
+## When a composition is refused
+If the outer layout merges to at most two leaves, a composition is never refused when keeping or splitting the inner leaves will do, as they are or merged within every axis. **Any other composition or division may be refused, even if it has an answer.** `(4,4):(1,4)` composed with `((2,3)):((3,6))` is, though by coincidence it equals `((3,2)):((3,9))`. A slice or a tile of a nested axis is a composition too.
+
 ## Copying between layouts
 A whole copy takes two layouts of one shape, however each is nested. A `CopyBox` has a corner in the source (`from`), one in the destination (`to`) and a `shape`. It has to lie inside both layouts, and may begin and end anywhere in a nested axis. Each storage has to be as long as its layout asks for, even if the box is small.
 
@@ -106,7 +109,7 @@ These rules are proved, and so is that their calls accept just the arguments tha
 - After a copy, each element of the destination's box holds its source element's item. No other item has changed, and a refused copy changes nothing.
 - `copy_box_within` accepts just what `copy_box_to` does with that layout and storage on both sides. Each element of the destination's box then holds what its source held beforehand, even where the boxes overlap. No other item has changed, and a refused copy changes nothing.
 
-These rules are proved for any call that isn't refused. Which calls are refused is only tested. A few are refused although an answer exists, and NOTES.md and REVIEWS.md list the known ones.
+These rules are proved for any call that isn't refused. Which calls are refused is only tested. Some are refused although an answer exists, and NOTES.md says which may be.
 - `Layout(sizes, strides, start)` has that shape, and each offset is the start plus the coordinates times the strides. In `row_major(sizes)`, each offset is its index.
 - A composed layout has the inner one's shape. At every index and every coordinate, it has exactly the offset that its two parts give in turn.
 - A reshape that's called free has the shape that was asked for, and every element's offset is what it was. One that needs a copy gives a packed layout of that shape, and all of the runs.
@@ -123,7 +126,8 @@ Each claim is at the top of its function, and proved.stet has those that take se
 
 ## What's only tested
 The rest is compared with plain lists of offsets on small generated layouts. Near the limits of an Int, answers are checked, but few refusals are.
-- Valid calls in the second list above aren't refused, apart from those in NOTES.md and REVIEWS.md, and a refusal gives the right reason.
+- Valid calls in the second list above aren't refused, apart from those that NOTES.md says may be, and a refusal gives the right reason.
+- If the outer layout merges to at most two leaves, a composition isn't refused when keeping or splitting the inner leaves will do, as they are or merged within every axis.
 - Outer layouts that merge to the same one compose and divide alike, with the same answer or the same refusal. Axes that merge to the same one are sliced and tiled alike.
 - A composition is nested as its inner layout is, with a group for each leaf that had to be split. The inner leaves are merged only if the call would otherwise be refused.
 - A reshape needs a copy only if no strides would do.

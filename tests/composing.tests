@@ -47,7 +47,7 @@ test "so do compositions that are picked to stay in range" (seed: u32) {
   expect accepted > 30
 }
 
-test "with two outer leaves, a composition is only refused if no layout would do" {
+test "with two outer leaves and no nested inner axis, it's only refused if no layout would do" {
   outer = Layout([each(2, 3, 4), each(2, 3, 4, 6)], each([1, 7], [0, 1], [1, 0], [9, -1]), 5)
   offsets = listed(outer)
   for point in coordinates_of([outer.size, 6, 13, 3, 5]) {

@@ -55,6 +55,32 @@ test "inner leaves are kept, or else split, or else merged" (seed: u32) {
   expect kept > 100 and split > 15 and merged > 2
 }
 
+test "after two outer leaves, it's never refused if splitting will do, merged or not" (seed: u32) {
+  var rng = random.new(seed), accepted = 0
+  for _ in 0..300 {
+    outer = respelled(draw(edit rng, 2, 8, 4), edit rng)
+    axes =
+      List.filled_by(1 + rng.below(2), _ => draw(edit rng, 1 + rng.below(2), 4, 1 + outer.size / 6))
+    inner = nest(axes.map(axis => respelled(axis, edit rng)))
+    if inner.storage_size > outer.size { continue }
+
+    both: Layout? = outer.compose(inner) catch :not_strided { none }
+    expect both == (by_splitting(outer, inner) else by_splitting(outer, inner.merged_within_axes()))
+    if both is not none { accepted += 1 }
+  }
+
+  expect accepted > 20
+}
+
+test "an answer that takes neither may be refused, even after two outer leaves" {
+  outer = parse("(4,4):(1,4)")
+  inner = parse("((2,3)):((3,6))")
+  expect listed(inner).map(index => outer.offset(index)) == listed(parse("((3,2)):((3,9))"))
+  expect outer.compose(inner) fails :not_strided
+  expect outer.compose(parse("8:2")) == parse("((4,2)):((1,8))")
+  expect parse("(6,2):(1,6)").compose(parse("((2,3)):((3,1))")) == parse("((3,2)):((1,6))")
+}
+
 test "a tile's leaves are kept, or else split, or else merged" (seed: u32) {
   var rng = random.new(seed), accepted = 0
   for _ in 0..200 {
