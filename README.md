@@ -74,6 +74,8 @@ A `Move` is `size` items, from the offset `from` to the offset `to`. Moves come 
 
 Any layout may be a source, so a stride of 0 repeats a row or fills a box. A destination has to be *safe to write to*, even for an empty box: it's empty, or each stride steps past all that the smaller ones reach, ignoring signs and leaves of size 1. **That turns away a few layouts whose strides cross without overlapping,** such as `(3,2):(2,3)`, and some slices of nested axes.
 
+A plain crop of a blocked picture can be one of those. `((4,16),(4,16)):((1024,16),(256,1))` is 64 by 64, in blocks of 16 by 16. Its rows 8..40 can be sliced, but not then copied into, though none of their elements overlap. **Copy a box into the whole picture instead,** as with `CopyBox { from: [0, 0], to: [8, 0], shape: [32, 64] }`.
+
 **Picking both storages from one list by computed indexes duplicates the source on every call,** with no warning. Given `frames[i % 2]` and `edit frames[1 - i % 2]`, Stet can't tell that they differ, so it copies the whole frame before the package is called. Use `edit_two`, which copies nothing:
 
 ```stet

@@ -40,6 +40,20 @@ test "a frame that's stored in blocks leaves their last eight rows alone" {
   expect stored.gather(into) == frame + List.filled(15_360, -1)
 }
 
+test "a crop of blocks may not be safe to write to, but a box in the whole picture is" {
+  picture = parse("((4,16),(4,16)):((1024,16),(256,1))")
+  crop = picture.slice(0, 8, 40)
+  patch = row_major([32, 64])
+  items = counting(patch.size)
+  var into = List.filled(picture.storage_size, -1)
+  expect not crop.is_safe_to_write()
+  expect patch.copy_to(crop, items, edit into) fails :unsafe_destination
+
+  box = CopyBox { from: [0, 0], to: [8, 0], shape: [32, 64] }
+  patch.copy_box_to(picture, box, items, edit into)
+  expect into[128] == 0 and into[2943] == 2047 and crop.gather(into) == items
+}
+
 test "a copy fills the destination's box, and changes no other item" (seed: u32) {
   var rng = random.new(seed)
   for round in 0..40 {
