@@ -70,7 +70,9 @@ If the outer layout merges to at most two leaves, a composition is never refused
 ## Copying between layouts
 A whole copy takes two layouts of one shape, however each is nested. A `CopyBox` has a corner in the source (`from`), one in the destination (`to`) and a `shape`. It has to lie inside both layouts, and may begin and end anywhere in a nested axis. Each storage has to be as long as its layout asks for, even if the box is small.
 
-A `Move` is `size` items, from the offset `from` to the offset `to`. Moves come one at a time, last axis fastest, and each is as long as it can be. Their time goes by the number of moves, not of elements.
+A `Move` is `size` items, from the offset `from` to the offset `to`. Moves come one at a time, last axis fastest, and each is as long as it can be. Their time goes by the number of moves, however many elements, leaves or axes there are.
+
+Where no axis is nested, a copy doesn't go by those moves, but in the order of the destination's storage. So it's about as quick between column-major or mirrored layouts as between row-major ones. Reordering or flipping the axes of both layouts alike makes little difference to any of the three copies.
 
 Any layout may be a source, so a stride of 0 repeats a row or fills a box. A destination has to be *safe to write to*, even for an empty box: it's empty, or each stride steps past all that the smaller ones reach, ignoring signs and leaves of size 1. **That turns away a few layouts whose strides cross without overlapping,** such as `(3,2):(2,3)`, and some slices of nested axes.
 
@@ -136,7 +138,8 @@ The rest is compared with plain lists of offsets on small generated layouts. Nea
 - A complement's places are in rising order, which decides how `divided` numbers its tiles, and `interleaved` its slots.
 - `index_of` is none where no element is, and `is_contiguous` is true wherever it could be.
 - `is_safe_to_write` is true just where each stride steps past the smaller ones, or the layout is empty.
-- The time for moves goes by their number, and a whole copy into a row-major layout has the source's runs.
+- The time for moves goes by their number, however many leaves or axes there are, and a whole copy into a row-major layout has the source's runs.
+- Where no axis is nested, reordering or flipping both layouts alike at most doubles a copy's time. test/timed.sh runs the programs that compare times.
 - `copy_box_within` gives the same reason for a refusal as `copy_box_to`, and small copies in a large picture are quick. Its memory was only measured by hand.
 - Merging joins all the leaves that it can.
 - The strides of `column_major`, the shapes of `grouped` and `axis`, and how the other results are nested below their top-level axes.

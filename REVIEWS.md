@@ -1,5 +1,7 @@
 # Reviews
 
+All that these reviews found or asked has been settled. The slow copies are fixed, and README.md warns of two frames in one list. The refusals, the one order of moves and a `gather` that runs out of memory stay, as README.md and NOTES.md say.
+
 ## 2027-01-07, at 2efb5ba
 One minor bug, which is a needless refusal. I found no wrong offset, lost item or panic.
 
