@@ -49,6 +49,8 @@ pub fn dials_for(spans: [Span]) -> List<Dial> {
   claim are_for(result, spans) and reading(result) == 0
 
   dials = spans.map(span => Dial(span))
+
+  // Every dial is at its first step. This takes a long search without the lemma.
   proof begins_at_zero(dials)
   dials
 }
@@ -72,9 +74,10 @@ pub inline fn turn(edit dials: [Dial], edit offset: Int, spans: [Span]) {
   claim offset == start + reached(spans, reading(dials))
 
   spec before = dials
-  proof shows_a_row(before, spans)
   for at in reverse 0..dials.size {
     invariant are_for(dials, spans) and offset == start + moved(dials)
+
+    // The faster dials have gone back to their first steps, and the slower ones haven't moved.
     invariant have_wrapped(dials, before, at) and dials[..at] == before[..at]
 
     proof has_room(dials, spans, at)
@@ -114,19 +117,11 @@ pub fn Dial.finish_strip(edit self) -> Count {
   claim @span == old @span and @step == old @step + result
   claim @span.has_strip(old @step, result + 1)
 
-  spec before = @wheels
   edit fastest = @wheels[@wheels.size - 1]
   count = min(@size - 1 - @step, fastest.leaf.size - 1 - fastest.turns)
-  proof odometer.shows_an_element(before)
-  proof lemmas.takes_apart(
-    odometer.reading(before[..before.size - 1]),
-    fastest.leaf.size,
-    fastest.turns,
-  )
   proof @span.strip_is_straight(@step, count + 1)
   fastest.turns += count
   @step += count
-  prove @wheels[..before.size - 1] == before[..before.size - 1]
   count
 }
 
@@ -165,7 +160,6 @@ pub proof fn shows_a_row(dials: [Dial], spans: [Span]) {
   if dials.last() is some(last) {
     rest = dials[..dials.size - 1]
     shows_a_row(rest, spans[..rest.size])
-    lemmas.takes_apart(reading(rest), last.size, last.step)
   }
 }
 

@@ -40,11 +40,8 @@ pub fn wheels_at(leaves: [Leaf], index: Count) -> List<Wheel> {
     invariant leaves_on(wheels) == leaves and is_set(wheels)
     invariant 0 <= rest < elements(leaves[..at]) and index == continued(rest, wheels[at..])
 
-    prove leaves[..at + 1][..at] == leaves[..at] and wheels[at].leaf == leaves[at]
-    spec before = wheels
     wheels[at].turns = rest % leaves[at].size
     rest /= leaves[at].size
-    prove wheels[at..][1..] == before[at + 1..]
   }
 
   proof continues_from_zero(wheels, 0)
@@ -70,14 +67,7 @@ pub fn set_like(edit wheels: [Wheel], others: [Wheel]) {
   proved require leaves_on(wheels) == leaves_on(others)
   claim wheels == others
 
-  prove wheels.size == others.size
-  for at in 0..wheels.size {
-    invariant wheels.size == others.size and wheels[..at] == others[..at]
-    invariant leaves_on(wheels) == leaves_on(others)
-
-    prove leaves_on(wheels)[at] == leaves_on(others)[at]
-    wheels[at].turns = others[at].turns
-  }
+  for at in 0..wheels.size { wheels[at].turns = others[at].turns }
 }
 
 // Goes on to the next element, or from the last to the first, and keeps `offset` in step.

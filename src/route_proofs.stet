@@ -74,14 +74,6 @@ spec fn are_long_axes(order: [Int], shape: [Int]) -> Bool {
     and every axis in 0..shape.size { shape[axis] <= 1 or order.has(axis) }
 }
 
-proof fn one_more_long_axis(order: [Int], shape: [Int], place: Int) {
-  spec last = shape.size - 1
-
-  require last >= 0, shape[last] > 1, are_long_axes(order, shape[..last]), 0 <= place <= order.size
-
-  claim are_long_axes(order[..place] + [last] + order[place..], shape)
-}
-
 spec fn Layout.has_leaves_for_axes(self) -> Bool {
   every outline in @outlines { outline.leaf_count == 1 }
 }
@@ -169,7 +161,6 @@ proof fn tracks_have_the_box(
   }
 
   turns_cover_the_box(from, to, source, destination, box, turns)
-  box_is_in_storage(source, box.from, box.shape)
   box_is_in_storage(destination, box.to, box.shape)
   track_fits(from, source.storage_size)
   track_fits(to, destination.storage_size)
@@ -205,8 +196,6 @@ proof fn track_fits(track: Track, storage_size: Int) {
   claim fits(track.start, track.leaves)
 
   ranges.ends_are_reached(track.leaves)
-  prove 0 <= track.at(ranges.farthest(track.leaves, false))
-  prove track.at(ranges.farthest(track.leaves, true)) < storage_size
 }
 
 proof fn track_has_the_size(
@@ -341,7 +330,6 @@ proof fn short_axes_add_nothing(order: [Int], shape: [Int], steps: [Int], stride
   if last >= 0 {
     if order.find(last) is some(at) {
       rest = order.without(at)
-      prove are_long_axes(rest, shape[..last]) by { long_axes_without_last(order, shape, at) }
       short_axes_add_nothing(rest, shape[..last], steps[..last], strides[..last])
       without_term(picked(shape, order), picked(steps, order), picked(strides, order), at)
       prove picked(shape, order).without(at) == picked(shape[..last], rest)
@@ -355,11 +343,6 @@ proof fn short_axes_add_nothing(order: [Int], shape: [Int], steps: [Int], stride
       prove picked(strides, order) == picked(strides[..last], order)
     }
   }
-}
-
-proof fn long_axes_without_last(order: [Int], shape: [Int], at: Int) {
-  require are_long_axes(order, shape), 0 <= at < order.size, order[at] == shape.size - 1
-  claim are_long_axes(order.without(at), shape[..shape.size - 1])
 }
 
 proof fn without_term(shape: [Int], steps: [Int], strides: [Int], at: Int) {
@@ -382,7 +365,6 @@ proof fn leaves_count_up(leaves: [Leaf], sizes: [Int], steps: [Int]) {
   last = leaves.size - 1
   if last >= 0 {
     leaves_count_up(leaves[..last], sizes[..last], steps[..last])
-    lemmas.takes_apart(index_at(steps[..last], sizes[..last]), sizes[last], steps[last])
     prove strides_of(leaves)[..last] == strides_of(leaves[..last])
   }
 }
@@ -440,9 +422,7 @@ proof fn is_a_line(route: Route, line: Line, starts: Moves, lines: Int, start: M
   prove starts.from(lines) == start.from and starts.to(lines) == start.to
   lemmas.takes_apart(lines, line.size, 0)
   if start.size > 1 {
-    prove starts.to(lines + 1) == start.to + 1
     lemmas.takes_apart(lines + 1, line.size, 0)
-    prove first + line.size < route.total()
     climbing_leaves_rise(route.destination.leaves, first, first + 1)
     climbing_leaves_rise(route.destination.leaves, first + 1, first + line.size)
   }

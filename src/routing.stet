@@ -27,7 +27,6 @@ fn Layout.route(self, destination: Layout, box: CopyBox) -> Route? {
 
   if not (@is_unnested() and destination.is_unnested()) or box.shape.has(0) { return none }
 
-  proof of_unnested(self)
   proof of_unnested(destination)
   guide = destination.leaves
   order = storage_order(box.shape, guide)
@@ -53,11 +52,8 @@ fn storage_order(shape: [Int], guide: [Leaf]) -> List<Int> {
 
   var order = List<Int>()
   for axis, size in shape {
-    invariant are_long_axes(order, shape[..axis])
-
     if size <= 1 { continue }
     place = order.count(other => is_longer(guide[other].stride, guide[axis].stride))
-    proof one_more_long_axis(order, shape[..axis + 1], place)
     order.insert(place, axis)
   }
 
@@ -109,8 +105,6 @@ fn is_rising(leaves: [Leaf]) -> Bool {
     invariant reach == highest(leaves[at..]) and climbs(leaves[at..])
 
     if leaf.stride <= reach { return false }
-    proof ranges.slice_is_within(leaves, at, leaves.size)
-    prove leaves[at..][1..] == leaves[at + 1..]
     reach += max(leaf.size - 1, 0) * leaf.stride
   }
 
@@ -155,17 +149,14 @@ fn Route.apply<T: Copy>(self, storage: [T], edit into: [T]) fails Problem {
   spec var done = 0
   for start in take starts {
     invariant _rest.are_like(all) and _rest.done() == lines and done == lines * line.size
-    invariant into.size == before.size and 0 <= done <= @total()
     invariant every count in 0..done { identical(into[@to(count)], storage[@from(count)]) }
-    invariant every offset in 0..into.size {
-      identical(into[offset], before[offset]) or any count in 0..done { @to(count) == offset }
-    }
 
-    prove all.has_move(lines, start)
     proof is_a_line(self, line, all, lines, start)
     spec first = done
     for step in 0..line.size {
       invariant into.size == before.size and done == first + step
+
+      // The elements so far are in place, and nothing else has changed.
       invariant every count in 0..done { identical(into[@to(count)], storage[@from(count)]) }
       invariant every offset in 0..into.size {
         identical(into[offset], before[offset]) or any count in 0..done { @to(count) == offset }
@@ -196,7 +187,6 @@ fn Route.line_starts(self) -> Moves {
 
   slower = @destination.leaves.size - 1
   proof ranges.slice_is_within(@source.leaves, 0, slower)
-  proof ranges.slice_is_within(@destination.leaves, 0, slower)
   proof lemmas.same_sizes_same_elements(@source.leaves[..slower], @destination.leaves[..slower])
   Moves {
     source: Walk(windows.whole(@source.start, @source.leaves[..slower])),

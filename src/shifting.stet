@@ -96,6 +96,8 @@ fn Route.shift(self) -> Shift {
 
   if @destination.start <= @source.start {
     forward = Shift { moves: @source.moves_to(@destination), mirror: none }
+
+    // Each element goes to an offset that no later element is read from.
     proof shift_on_route_is_safe(forward, self)
     return forward
   }

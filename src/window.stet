@@ -347,10 +347,7 @@ fn Walk.next_piece(edit self) {
 
   if @row >= @strip_end { return @next_strip() }
 
-  prove @window.row_start(@row) == @window.row_start(@row - 1) + @stride
   proof row_is_in_range(@window.spans, @row)
-  proof rest_of_strip(@window, @row - 1, @row, @strip_end)
-  proof is_a_piece(@window, @row, @strip_end, 1)
   @offset = @offset - @window.row_size + @stride
   @row += 1
   @left = @window.row_size
@@ -414,11 +411,6 @@ proof fn is_a_strip(window: Window, before: [Dial], after: [Dial], more: Int) {
 pub proof fn Span.strip_is_straight(self, step: Int, count: Int) {
   require step >= 0, (@from + step) % @fastest().size + count <= @fastest().size
   claim @has_strip(step, count)
-}
-
-proof fn rest_of_strip(window: Window, first: Int, later: Int, end: Int) {
-  require window.has_strip(first, end), first <= later < end
-  claim window.has_strip(later, end)
 }
 
 proof fn is_a_piece(window: Window, row: Int, end: Int, rows: Int) {
