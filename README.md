@@ -139,7 +139,7 @@ The rest is compared with plain lists of offsets on small generated layouts. Nea
 - `index_of` is none where no element is, and `is_contiguous` is true wherever it could be.
 - `is_safe_to_write` is true just where each stride steps past the smaller ones, or the layout is empty.
 - The time for moves goes by their number, however many leaves or axes there are, and a whole copy into a row-major layout has the source's runs.
-- Where no axis is nested, reordering or flipping both layouts alike at most doubles a copy's time. test/timed.sh runs the programs that compare times.
+- Where no axis is nested, reordering or flipping both layouts alike at most doubles a copy's time. test/timed.sh runs the programs in timed/, which compare times.
 - `copy_box_within` gives the same reason for a refusal as `copy_box_to`, and small copies in a large picture are quick. Its memory was only measured by hand.
 - Merging joins all the leaves that it can.
 - The strides of `column_major`, the shapes of `grouped` and `axis`, and how the other results are nested below their top-level axes.
