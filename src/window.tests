@@ -1,5 +1,11 @@
 import random
 
+test "a row takes in every span whose rows follow one another" {
+  fast = [Leaf { size: 3, stride: 4 }, Leaf { size: 2, stride: 2 }, Leaf { size: 2, stride: 1 }]
+  expect whole(0, fast).row_size == 12
+  expect whole(0, [Leaf { size: 5, stride: 13 }] + fast).row_size == 12
+}
+
 // This is why the time goes by the number of moves: none is joined from many pieces.
 test "no more than four pieces in a row touch" (seed: u32) {
   var rng = random.new(seed)

@@ -24,6 +24,10 @@ expect whole("(2,3):(0,-1)+2", "(2,3):(1,2)")
 // A copy would take these in the order of their storage, but moves go with the last axis fastest.
 expect whole("(2,3):(1,2)", "(2,3):(1,2)") == [0, 2, 4, 1, 3, 5].map(offset => (offset, offset, 1))
 
+// Moves only go upward, even between rows that are flipped alike.
+expect whole("(2,3):(3,-1)+2", "(2,3):(3,-1)+2")
+  == [2, 1, 0, 5, 4, 3].map(offset => (offset, offset, 1))
+
 expect whole("():()+2", "():()+1") == [(2, 1, 1)]
 expect whole("(0,3):(1,1)", "(0,3):(0,0)") == []
 
@@ -138,6 +142,16 @@ test "a long move comes at once, however its layouts are nested" {
   flipped = "({long},(2,(2,4))):(8,(0,(-4,1)))+4"
   expect moves(flipped, [0, 4], "({long},8):(8,1)", [0, 0], [long, 8]).map(triple)
     == [(0, 0, 8 * long)]
+}
+
+// A walk joins the rows along one axis by itself. So it takes three axes to show that a window's
+// row takes in more than the last.
+test "a long move comes at once, however many axes it crosses" {
+  three = "(1099511627776,2,2):(4,2,1)"
+  expect first_three(three, three) == [(0, 0, 4_398_046_511_104)]
+
+  many = row_major(List.filled(60, 2))
+  expect many.moves_to(many).map(triple) == [(0, 0, 1 << 60)]
 }
 
 test "long moves come at once on either side of a gap in an axis" {

@@ -17,6 +17,18 @@ expect copied("(2,3):(0,-1)+2", "(2,3):(1,2)", "abc", 6) == "ccbbaa"
 expect copied("():()+2", "():()+1", "abc", 3) == ".c."
 expect copied("(0,3):(3,1)", "(0,3):(0,0)", "", 0) == ""
 
+test "three axes may be in any order, flipped or repeated" {
+  expect copied("(2,2,3):(6,3,1)", "(2,2,3):(2,1,4)", "abcdefghijkl", 12) == "adgjbehkcfil"
+  expect copied("(2,2,3):(6,3,1)", "(2,2,3):(8,4,-1)+2", "abcdefghijkl", 16) == "cba.fed.ihg.lkj."
+  expect copied("(2,2,3):(2,1,0)", "(2,2,3):(6,-3,1)+3", "abcd", 12) == "bbbaaadddccc"
+}
+
+test "an axis of size 1 may have any stride, or no leaves" {
+  least = Int.min_value()
+  expect copied("(1,3):({least},1)", "(1,3):({least},-1)+2", "abc", 3) == "cba"
+  expect copied("(3,()):(1,())", "(3,1):(-1,5)+2", "abc", 3) == "cba"
+}
+
 test "a box is copied out of blocks" {
   var into = dots(12)
   box = CopyBox { from: [1, 0], to: [0, 1], shape: [3, 3] }
@@ -116,6 +128,19 @@ test "short storage and an unsafe destination are refused, whatever the box" {
     each("(2,3):(0,1)", "(2,3):(2,1)", "(3,2):(2,3)"),
     box,
   ) fails :unsafe_destination
+}
+
+test "a copy with several things wrong gives the first reason" {
+  expect copy_one([2, 0], "(2,3):(0,1)", [0, 3]) fails :box_outside(:source, 0, 2, 1, 2)
+  expect copy_one([0, 0], "(2,3):(0,1)", [0, 3]) fails :box_outside(:destination, 1, 3, 1, 3)
+  expect copy_one([0, 0], "(2,3):(0,1)", [0, 0]) fails :unsafe_destination
+  expect copy_one([0, 0], "(2,3):(3,1)", [0, 0]) fails :short_storage(:source, 6, 1)
+  expect copied("(2,3):(3,1)", "(3,2):(0,1)", "a", 1) fails :different_shape([2, 3], [3, 2])
+}
+
+// Tries to copy one element, with only one item in each storage.
+fn copy_one(from: [Int], destination: Str, to: [Int]) {
+  copy_nothing(destination, CopyBox { from, to, shape: [1, 1] }, letters: "a", size: 1)
 }
 
 test "a whole copy into another shape is refused, and changes nothing" {

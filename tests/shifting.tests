@@ -61,6 +61,13 @@ test "nor is one in a column-major or a mirrored picture" {
   expect shifted("(2,4):(4,-1)+3", [2, 3], [0, 0], [0, 1], "abcdefgh") == "bcddfghh"
 }
 
+test "nor is one in a flipped layout with gaps, or with three axes" {
+  expect shifted("(2,3):(8,-2)+5", [2, 2], [0, 0], [0, 1], "abcdefghijklmn") == "adcfefghilknmn"
+  expect shifted("(2,3):(8,-2)+5", [2, 2], [0, 1], [0, 0], "abcdefghijklmn") == "abcbedghijkjml"
+  expect shifted("(3,2,3):(1,-3,6)+3", [2, 2, 2], [0, 0, 1], [1, 0, 0], "abcdefghijklmnopqr")
+    == "aghdjkgmnjpqmnopqr"
+}
+
 // Each element's item is read from storage that no copy has touched.
 fn check_shift(shift: Paste, storage_size: Int) {
   before = counting(storage_size)
