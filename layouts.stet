@@ -9,34 +9,36 @@ must not panic
 must terminate
 
 part src/axes
-part src/box_proofs
 part src/composing
-part src/coordinates
 part src/copying
 part src/inverting
 part src/merging
 part src/moving
 part src/notation
-part src/rearranging
 part src/reshaping
-part src/route_proofs
 part src/routing
-part src/shift_proofs
 part src/shifting
-part src/tile_proofs
 part src/tiling
 part src/views
+
+// These have only definitions for claims, and lemmas.
+part src/proofs/boxes
+part src/proofs/coordinates
+part src/proofs/rearranging
+part src/proofs/routing
+part src/proofs/shifting
+part src/proofs/tiling
 
 import scan
 import ./src/chain
 import ./src/filling
 import ./src/flat { agree, elements, has_sizes, travel }
 import ./src/ladder as ladders { Ladder, climbed, counted, height, least_count, most_count }
-import ./src/lemmas
 import ./src/nesting { Mark, Outline, leaf_total }
 import ./src/odometer { Wheel }
 import ./src/problem
-import ./src/ranges { capacity, fits, highest, is_within, lowest }
+import ./src/proofs/lemmas
+import ./src/proofs/ranges { capacity, fits, highest, is_within, lowest }
 import ./src/window as windows { Span, Walk, Window }
 
 pub type Count = flat.Count

@@ -5,8 +5,8 @@
 // and so moves the offset by a fixed stride. `cut` splits an inner leaf where it would carry, and
 // `chain` works out the strides, or refuses if a carry is left.
 import ./flat { Count, Leaf, agree, elements, same_sizes, travel }
-import ./lemmas
-import ./ranges { fits, highest, lowest, span }
+import ./proofs/lemmas
+import ./proofs/ranges { fits, highest, lowest, span }
 
 pub data Chained { start: Int, leaves: List<Leaf> }
 

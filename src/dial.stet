@@ -3,9 +3,9 @@
 // Each dial is an odometer over one span. Most steps turn only the last wheel of the last dial, and
 // a wheel or a dial turns about half as often as the one after it, or less.
 import ./flat { Count }
-import ./lemmas
 import ./odometer { Wheel, is_set, leaves_on }
-import ./ranges { fits, highest, lowest }
+import ./proofs/lemmas
+import ./proofs/ranges { fits, highest, lowest }
 import ./window { Span, combinations, least, most, reached }
 
 // One of a span's steps.

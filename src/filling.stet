@@ -1,8 +1,8 @@
 // Where copies of a tile go, so that they use each offset once.
 import ./flat { Count, Leaf, elements, travel }
 import ./ladder { Rung, climbed, combinations, counted }
-import ./lemmas
 import ./problem { Problem }
+import ./proofs/lemmas
 
 // The places of the copies that fill the gaps between these rungs, and the size of the block that
 // they make.

@@ -1,8 +1,8 @@
 // The arithmetic of a layout. Nesting never changes an offset, so this works on a flat list of
 // leaves, of which the last counts fastest.
 
-import ./lemmas
-import ./ranges { capacity, highest, is_within, lowest, span }
+import ./proofs/lemmas
+import ./proofs/ranges { capacity, highest, is_within, lowest, span }
 
 pub type Count = Int where it >= 0
 

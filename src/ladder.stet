@@ -1,7 +1,7 @@
 // A layout's leaves in the order of their strides, which is how they look from its storage.
 import ./flat { Count, Leaf, elements, travel }
-import ./lemmas
-import ./ranges { fits, lowest, span }
+import ./proofs/lemmas
+import ./proofs/ranges { fits, lowest, span }
 
 // A leaf, walked toward higher offsets. One step adds `stride` to the offset, and `weight` to the
 // index.

@@ -1,7 +1,7 @@
 // Visiting the elements of some leaves in order, without a division for each one.
 import ./flat { Count, Leaf, elements, travel }
-import ./lemmas
-import ./ranges { fits }
+import ./proofs/lemmas
+import ./proofs/ranges { fits }
 
 pub data Wheel { leaf: Leaf, turns: Int = 0 }
 

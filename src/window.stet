@@ -3,8 +3,8 @@
 // A range of a nested axis may have no sizes and strides of its own, so a box isn't a layout.
 import ./dial { Dial, reading }
 import ./flat { Count, Leaf, agree, elements, travel }
-import ./lemmas
-import ./ranges { capacity, highest, is_within, lowest }
+import ./proofs/lemmas
+import ./proofs/ranges { capacity, highest, is_within, lowest }
 
 // `size` coordinates along one axis, beginning at `from`. A *step* counts from there.
 pub type Span {

@@ -1,5 +1,5 @@
 // Facts about `elements` and `travel` that the proofs share. Nothing here is compiled.
-import ./flat { Count, Leaf, agree, elements, same_sizes, travel }
+import ../flat { Count, Leaf, agree, elements, same_sizes, travel }
 
 // An index into two lists of leaves is an index into each.
 pub proof fn travel_of_joined(slow: [Leaf], fast: [Leaf], index: Int) {
