@@ -6,14 +6,14 @@
 // `chain` works out the strides, or refuses if a carry is left.
 import ./flat { Count, Leaf, agree, elements, same_sizes, travel }
 import ./proofs/lemmas
-import ./proofs/ranges { fits, highest, lowest, span }
+import ./proofs/ranges { fits, highest, lowest, extent }
 
 pub data Chained { start: Int, leaves: List<Leaf> }
 
 // Returns leaves with the inner sizes, whose offsets are the outer ones at the inner offsets. The
 // inner offsets have to be indexes of the outer leaves, which should be merged.
 pub fn chain(outer: [Leaf], start: Count, inner: [Leaf]) -> Chained? {
-  proved require elements(outer) > 0 and span(outer) < Int.max_value()
+  proved require elements(outer) > 0 and extent(outer) < Int.max_value()
   proved require elements(inner) > 0 and fits(start, inner)
   claim terminates
   claim if result is some(both) {
@@ -42,7 +42,7 @@ pub fn chain(outer: [Leaf], start: Count, inner: [Leaf]) -> Chained? {
 
     invariant every leaf in rest { can_step(rest_start, leaf) }
     invariant lowest(outer[at..]) <= offset <= highest(outer[at..])
-    invariant every leaf in leaves { -span(outer[at..]) <= leaf.stride <= span(outer[at..]) }
+    invariant every leaf in leaves { -extent(outer[at..]) <= leaf.stride <= extent(outer[at..]) }
 
     proof ranges.of_one(outer, at)
     proof ranges.slice_is_within(outer, at, outer.size)
@@ -57,10 +57,10 @@ pub fn chain(outer: [Leaf], start: Count, inner: [Leaf]) -> Chained? {
     if range.low < 0 or range.high >= radix { return none }
 
     prove every leaf in digit {
-      -span([fastest]) <= leaf.stride * fastest.stride <= span([fastest])
+      -extent([fastest]) <= leaf.stride * fastest.stride <= extent([fastest])
     }
 
-    prove span(outer[at..]) == span([fastest]) + span(outer[at + 1..])
+    prove extent(outer[at..]) == extent([fastest]) + extent(outer[at + 1..])
     further = List.filled_by(inner.size, n => Leaf {
       size: inner[n].size,
       stride: leaves[n].stride + digit[n].stride * fastest.stride,

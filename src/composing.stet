@@ -93,7 +93,7 @@ fn Layout.compose_leaves(self, inner: Layout) -> Layout? {
 // This layout's shape, for when it has no elements and so no stride matters.
 fn Layout.emptied(self, start: Int) -> Layout {
   proved require 0 <= start < Int.max_value()
-  claim capacity(result.leaves) == capacity(@leaves) and ranges.span(result.leaves) == 0
+  claim capacity(result.leaves) == capacity(@leaves) and ranges.extent(result.leaves) == 0
   claim result.size == @size and result.dimensions() == @dimensions()
   claim result.start == start and flat.same_sizes(result.leaves, @leaves)
 

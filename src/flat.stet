@@ -2,7 +2,7 @@
 // leaves, of which the last counts fastest.
 
 import ./proofs/lemmas
-import ./proofs/ranges { capacity, highest, is_within, lowest, span }
+import ./proofs/ranges { capacity, highest, is_within, lowest, extent }
 
 pub type Count = Int where it >= 0
 
@@ -63,7 +63,7 @@ pub fn count(leaves: [Leaf]) -> Count? {
 
 // Works out `travel`, for leaves that have elements.
 pub fn distance(leaves: [Leaf], index: Count) -> Int {
-  proved require elements(leaves) > 0 and span(leaves) < Int.max_value()
+  proved require elements(leaves) > 0 and extent(leaves) < Int.max_value()
   claim result == travel(leaves, index)
 
   var rest = index, total = 0

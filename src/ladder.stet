@@ -1,7 +1,7 @@
 // A layout's leaves in the order of their strides, which is how they look from its storage.
 import ./flat { Count, Leaf, elements, travel }
 import ./proofs/lemmas
-import ./proofs/ranges { fits, lowest, span }
+import ./proofs/ranges { fits, lowest, extent }
 
 // A leaf, walked toward higher offsets. One step adds `stride` to the offset, and `weight` to the
 // index.
@@ -59,7 +59,7 @@ pub spec fn most_count(rungs: [Rung]) -> Int {
 // Whether the ladder covers the same range of offsets and of indexes as the leaves.
 pub spec fn Ladder.spans(self, start: Int, leaves: [Leaf]) -> Bool {
   @offset == start + lowest(leaves)
-    and height(@rungs) == span(leaves)
+    and height(@rungs) == extent(leaves)
     and @index + least_count(@rungs) == 0
     and @index + most_count(@rungs) == elements(leaves) - 1
 }

@@ -13,7 +13,7 @@ pub type Span {
   pub readonly size: Count,
 }
   claim @leaves.size > 0 and @size > 0 and @from + @size <= elements(@leaves)
-  claim capacity(@leaves) <= Int.max_value() and ranges.span(@leaves) < Int.max_value()
+  claim capacity(@leaves) <= Int.max_value() and ranges.extent(@leaves) < Int.max_value()
 
 // A box's elements, as rows of `row_size` that are next to each other in storage. The spans go from
 // row to row, and the last counts fastest.
@@ -105,7 +105,7 @@ pub spec fn Walk.is_ready(self) -> Bool { @left > 0 or @index == @window.size }
 // The leaves are merged, so that a strip is as long as it can be.
 pub fn Span.new(leaves: [Leaf], from: Count, size: Count) -> Span {
   proved require size > 0 and from + size <= elements(leaves)
-  proved require capacity(leaves) <= Int.max_value() and ranges.span(leaves) < Int.max_value()
+  proved require capacity(leaves) <= Int.max_value() and ranges.extent(leaves) < Int.max_value()
   claim result.from == from and result.size == size
   claim agree(result.leaves, leaves) and is_within(0, result.leaves, leaves)
 

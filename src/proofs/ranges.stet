@@ -22,7 +22,7 @@ pub spec fn highest(leaves: [Leaf]) -> Int {
 }
 
 // How far apart the lowest and the highest offset are.
-pub spec fn span(leaves: [Leaf]) -> Int { highest(leaves) - lowest(leaves) }
+pub spec fn extent(leaves: [Leaf]) -> Int { highest(leaves) - lowest(leaves) }
 
 // The product of the sizes other than 0.
 pub spec fn capacity(leaves: [Leaf]) -> Int {
