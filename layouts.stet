@@ -10,13 +10,13 @@ must terminate
 
 part src/axes
 part src/composing
-part src/copying
 part src/inverting
 part src/merging
 part src/moving
 part src/notation
 part src/reshaping
 part src/routing
+part src/runs
 part src/shifting
 part src/tiling
 part src/views

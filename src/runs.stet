@@ -1,4 +1,4 @@
-// Copying a layout's elements into packed storage.
+// A layout's runs, and gathering its elements by them.
 part of layouts
 
 // `size` elements that are next to each other, from `offset` in the layout's storage and from
