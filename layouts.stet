@@ -10,9 +10,11 @@ must terminate
 
 part src/axes
 part src/composing
+part src/copy_checks
+part src/copying
 part src/inverting
 part src/merging
-part src/moving
+part src/moves
 part src/notation
 part src/reshaping
 part src/routing

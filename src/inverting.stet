@@ -88,35 +88,6 @@ pub fn Layout.index_of(self, offset: Int) -> Int? fails Problem {
   if rest == 0 { index } else { none }
 }
 
-// Whether a copy may write to this layout. That's so if it's empty, or if each stride steps past
-// all that the smaller ones reach, so these are just the layouts that `index_of` accepts.
-pub fn Layout.is_safe_to_write(self) -> Bool {
-  claim if result { @never_overlaps() }
-
-  if @size == 0 { return true }
-
-  ladder = ladders.of(@start, @leaves)
-  if ladders.is_tangled(ladder.rungs) { return false }
-  prove every a in 0..@size {
-    every b in 0..@size {
-      if @position(a) == @position(b) { a == b }
-    }
-  } by {
-    ladders.one_way_up(ladder.rungs, a, b)
-  }
-
-  true
-}
-
-// Whether no two elements share an offset.
-pub spec fn Layout.never_overlaps(self) -> Bool {
-  every a in 0..@size {
-    every b in 0..@size {
-      if @position(a) == @position(b) { a == b }
-    }
-  }
-}
-
 // Where to put copies of this layout so that they use each offset from 0 to `total - 1` exactly
 // once. The places are in rising order.
 pub fn Layout.complement(self, total: Int) -> Layout fails Problem {

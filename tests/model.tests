@@ -64,6 +64,12 @@ pub fn is_strided(offsets: [Int]) -> Bool {
   false
 }
 
+// Expects `index_of` to give the index at each offset, and none in each gap.
+pub fn expect_found(layout: Layout) {
+  offsets = listed(layout)
+  for offset in -1..=layout.storage_size { expect layout.index_of(offset) == offsets.find(offset) }
+}
+
 pub fn counting(size: Int) -> List<Int> { List.filled_by(size, index => index) }
 
 // A layout with the sample's sizes that uses each offset below its size once. The sample's strides
