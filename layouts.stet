@@ -41,7 +41,8 @@ import ./src/odometer { Wheel }
 import ./src/problem
 import ./src/proofs/lemmas
 import ./src/proofs/ranges { capacity, fits, highest, is_within, lowest }
-import ./src/window as windows { Span, Walk, Window }
+import ./src/span { Span, combinations, least, most, reached }
+import ./src/window as windows { Walk, Window }
 
 pub type Count = flat.Count
 

@@ -6,7 +6,7 @@ import ./flat { Count }
 import ./odometer { Wheel, is_set, leaves_on }
 import ./proofs/lemmas
 import ./proofs/ranges { fits, highest, lowest }
-import ./window { Span, combinations, least, most, reached }
+import ./span { Span, combinations, least, most, reached, row_is_in_range }
 
 // One of a span's steps.
 pub type Dial {
@@ -178,7 +178,7 @@ proof fn has_room(dials: [Dial], spans: [Span], at: Int) {
     ranges.travel_is_in_range(spans[last].leaves, spans[last].from + dials[last].step)
   } else {
     shows_a_row(dials[..last], spans[..last])
-    window.row_is_in_range(spans[..last], reading(dials[..last]))
+    row_is_in_range(spans[..last], reading(dials[..last]))
   }
 }
 

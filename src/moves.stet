@@ -161,7 +161,7 @@ fn Layout.window(self, corner: [Int], shape: [Int]) -> Window {
 
   proof spans_fit(spans, @parts(), corner, shape)
   prove every index in 0..product(shape) {
-    @start + windows.reached(spans, index) == @position_in(corner, shape, index)
+    @start + reached(spans, index) == @position_in(corner, shape, index)
   } by {
     spans_add_up(spans, @parts(), corner, shape, index)
     axes_add_up(@parts(), point_in(corner, shape, index))

@@ -2,18 +2,12 @@
 //
 // A range of a nested axis may have no sizes and strides of its own, so a box isn't a layout.
 import ./dial { Dial, reading }
-import ./flat { Count, Leaf, agree, elements, travel }
+import ./flat { Count, Leaf, elements, travel }
 import ./proofs/lemmas
-import ./proofs/ranges { capacity, highest, is_within, lowest }
-
-// `size` coordinates along one axis, beginning at `from`. A *step* counts from there.
-pub type Span {
-  pub readonly leaves: List<Leaf>,
-  pub readonly from: Count,
-  pub readonly size: Count,
+import ./proofs/ranges { highest, lowest }
+import ./span {
+  Span, combinations, first_combinations, least, most, reached, row_is_in_range, simplified,
 }
-  claim @leaves.size > 0 and @size > 0 and @from + @size <= elements(@leaves)
-  claim capacity(@leaves) <= Int.max_value() and ranges.extent(@leaves) < Int.max_value()
 
 // A box's elements, as rows of `row_size` that are next to each other in storage. The spans go from
 // row to row, and the last counts fastest.
@@ -48,43 +42,6 @@ pub type Walk {
       and @offset + @left == @window.row_start(@row - 1) + @window.row_size
   }
 
-// How far a step is from the axis's first element.
-pub spec fn Span.at(self, step: Int) -> Int { travel(@leaves, @from + step) }
-
-// Whether each of `count` steps, from `first` on, is the fastest stride past the one before.
-pub spec fn Span.has_strip(self, first: Int, count: Int) -> Bool {
-  every later in first..first + count {
-    @at(later) == @at(first) + (later - first) * @leaves[@leaves.size - 1].stride
-  }
-}
-
-// How many elements these spans have.
-pub spec fn combinations(spans: [Span]) -> Int {
-  claim result >= 1
-
-  last = spans.last() else return 1
-  combinations(spans[..spans.size - 1]) * last.size
-}
-
-// How far the element at an index is from the layout's first one.
-pub spec fn reached(spans: [Span], index: Int) -> Int {
-  last = spans.last() else return 0
-  reached(spans[..spans.size - 1], index / last.size) + last.at(index % last.size)
-}
-
-// The least and the most that can be.
-pub spec fn least(spans: [Span]) -> Int {
-  claim result <= 0
-
-  spans.sum(span => lowest(span.leaves))
-}
-
-pub spec fn most(spans: [Span]) -> Int {
-  claim result >= 0
-
-  spans.sum(span => highest(span.leaves))
-}
-
 // The offset of the box's element at an index.
 pub spec fn Window.position(self, index: Int) -> Int {
   @row_start(index / @row_size) + index % @row_size
@@ -102,139 +59,6 @@ spec fn Window.has_strip(self, first: Int, end: Int) -> Bool {
 // Whether some elements are `left`, unless the walk has ended.
 pub spec fn Walk.is_ready(self) -> Bool { @left > 0 or @index == @window.size }
 
-// The leaves are merged, so that a strip is as long as it can be.
-pub fn Span.new(leaves: [Leaf], from: Count, size: Count) -> Span {
-  proved require size > 0 and from + size <= elements(leaves)
-  proved require capacity(leaves) <= Int.max_value() and ranges.extent(leaves) < Int.max_value()
-  claim result.from == from and result.size == size
-  claim agree(result.leaves, leaves) and is_within(0, result.leaves, leaves)
-
-  Span { leaves: flat.at_least_one(flat.merged(leaves)), from, size }
-}
-
-pub fn Span.distance(self, step: Int) -> Int {
-  proved require 0 <= step < @size
-  claim result == @at(step) and lowest(@leaves) <= result <= highest(@leaves)
-
-  proof ranges.travel_is_in_range(@leaves, @from + step)
-
-  // Most spans have one leaf, which needs no division.
-  if @leaves is [leaf] {
-    (@from + step) * leaf.stride
-  } else {
-    flat.distance(@leaves, @from + step)
-  }
-}
-
-fn Span.fastest(self) -> Leaf { @leaves[@leaves.size - 1] }
-
-// A *strip* is the steps from this one on that only the fastest leaf tells apart.
-fn Span.strip_size(self, step: Int) -> Int {
-  proved require 0 <= step < @size
-  claim 1 <= result <= @size - step
-  claim @has_strip(step, result)
-
-  min(@size - step, @fastest().size - (@from + step) % @fastest().size)
-}
-
-// Whether each step is `stride` past the one before. Strips that don't merge can still line up, as
-// the middle two of 0, 2, 3, 5 do for a stride of 1. But three never do, so the loop is short.
-fn Span.steps_by(self, stride: Int) -> Bool {
-  claim if result {
-    every step in 0..@size { @at(step) == @at(0) + step * stride }
-  }
-
-  var step = 0
-  loop {
-    invariant every earlier in 0..=step { @at(earlier) == @at(0) + earlier * stride }
-    decreases @size - step
-
-    count = @strip_size(step)
-    if count > 1 and @fastest().stride != stride { return false }
-    step += count
-    if step == @size { return true }
-    if @distance(step) - @distance(step - 1) != stride { return false }
-  }
-}
-
-// The same steps with fewer leaves, and how far from the axis's first element those begin. Once the
-// fast leaves have `size` elements, the others step at most once, so a leaf of size 2 stands for
-// them. A short span would otherwise carry through all of its leaves on every pass.
-fn Span.trimmed(take self) -> (Span, Int) {
-  claim (old self).is_like(result.0, result.1)
-
-  var cut = @leaves.size - 1, period: Int = @fastest().size
-  while period < @size {
-    invariant 0 <= cut < @leaves.size and period == elements(@leaves[cut..])
-    decreases cut
-
-    prove cut > 0
-    cut -= 1
-    proof lemmas.elements_of_joined([@leaves[cut]], @leaves[cut + 1..])
-    prove [@leaves[cut]] + @leaves[cut + 1..] == @leaves[cut..]
-    proof ranges.slice_is_within(@leaves, cut, @leaves.size)
-    period *= @leaves[cut].size
-  }
-
-  if cut == 0 { return (self, 0) }
-
-  proof lemmas.elements_of_slices(@leaves, cut)
-  proof ranges.slice_is_within(@leaves, 0, cut)
-  (laps, from) = (@from / period, @from % period)
-  here = flat.distance(@leaves[..cut], laps)
-  var leaves = copy @leaves[cut..]
-  if from + @size > period {
-    proof ranges.travel_is_in_range(@leaves[..cut], laps)
-    proof ranges.travel_is_in_range(@leaves[..cut], laps + 1)
-    leaves.insert(0, Leaf { size: 2, stride: flat.distance(@leaves[..cut], laps + 1) - here })
-  }
-
-  proof trimming_keeps_steps(self, @leaves[..cut], @leaves[cut..], leaves)
-  (Span { leaves, from, size: @size }, here)
-}
-
-// Whether another span has the same steps when it begins at `shift`, and needs no more room.
-spec fn Span.is_like(self, other: Span, shift: Int) -> Bool {
-  other.size == @size
-    and is_within(shift, other.leaves, @leaves)
-    and every step in 0..@size { shift + other.at(step) == @at(step) }
-}
-
-// Trims each span. One of a single step is left out, since it only moves `start`.
-fn trimmed(take spans: List<Span>, edit start: Int) -> List<Span> {
-  proved require start + least(spans) >= 0 and start + most(spans) < Int.max_value()
-  claim start + least(result) >= 0 and start + most(result) < Int.max_value()
-  claim combinations(result) == combinations(old spans)
-  claim every index: Count {
-    start + reached(result, index) == old start + reached(old spans, index)
-  }
-
-  spec all = spans
-  spec first = start
-  var kept = List<Span>()
-  kept.reserve(spans.size)
-  for at, span in take spans {
-    invariant start + least(kept) >= first + least(all[..at])
-    invariant start + most(kept) <= first + most(all[..at])
-    invariant combinations(kept) == combinations(all[..at])
-    invariant every index: Count {
-      start + reached(kept, index) == first + reached(all[..at], index)
-    }
-
-    prove least(all) <= least(all[..at + 1]) and most(all[..at + 1]) <= most(all)
-    prove start + lowest(span.leaves) >= 0 and start + highest(span.leaves) < Int.max_value()
-    if span.size == 1 {
-      start += span.distance(0)
-    } else {
-      (short, shift) = span.trimmed()
-      start += shift
-      kept.push(short)
-    }
-  }
-
-  kept
-}
-
 // Makes the rows as long as they can be, by taking in each last span whose rows follow one another.
 pub fn Window.new(start: Int, take given: List<Span>) -> Window {
   proved require combinations(given) <= Int.max_value()
@@ -244,7 +68,7 @@ pub fn Window.new(start: Int, take given: List<Span>) -> Window {
 
   spec all = given
   var first = start
-  var spans = trimmed(given, edit first), size = 1
+  var spans = simplified(given, edit first), size = 1
   for at, span in spans {
     invariant size == combinations(spans[..at])
 
@@ -286,7 +110,7 @@ pub fn whole(start: Int, leaves: [Leaf]) -> Window {
     proof ranges.of_one(leaves, at)
     proof ranges.slice_is_within(leaves, at, at + 1)
     prove leaves[at..at + 1] == [leaf]
-    spans.push(Span { leaves: [leaf], from: 0, size: leaf.size })
+    spans.push(Span.of_leaf(leaf))
   }
 
   Window(start, spans)
@@ -408,11 +232,6 @@ proof fn is_a_strip(window: Window, before: [Dial], after: [Dial], more: Int) {
   }
 }
 
-pub proof fn Span.strip_is_straight(self, step: Int, count: Int) {
-  require step >= 0, (@from + step) % @fastest().size + count <= @fastest().size
-  claim @has_strip(step, count)
-}
-
 proof fn is_a_piece(window: Window, row: Int, end: Int, rows: Int) {
   require window.size > 0, window.has_strip(row, end)
   require rows == 1 or (window.row_stride() == window.row_size and rows == end - row)
@@ -428,52 +247,6 @@ proof fn is_a_piece(window: Window, row: Int, end: Int, rows: Int) {
   }
 
   row_is_in_range(window.spans, row + rows - 1)
-}
-
-proof fn trimming_keeps_steps(span: Span, slow: [Leaf], fast: [Leaf], leaves: [Leaf]) {
-  require span.leaves == slow + fast, span.size <= elements(fast)
-
-  spec period = elements(fast)
-  spec laps = span.from / period
-  spec from = span.from % period
-  spec here = travel(slow, laps)
-
-  require if from + span.size <= period {
-    leaves == fast
-  } else {
-    leaves.size > 0
-      and leaves[1..] == fast
-      and leaves[0].size == 2
-      and leaves[0].stride == travel(slow, laps + 1) - here
-  }
-
-  claim from + span.size <= elements(leaves) and is_within(here, leaves, span.leaves)
-  claim every step in 0..span.size { here + travel(leaves, from + step) == span.at(step) } by {
-    lemmas.travel_of_joined(slow, fast, span.from + step)
-    lemmas.travel_wraps(fast, laps, from + step)
-    if from + step < period {
-      lemmas.takes_apart(laps, period, from + step)
-    } else {
-      lemmas.takes_apart(laps + 1, period, from + step - period)
-      lemmas.takes_apart(1, period, from + step - period)
-    }
-
-    if from + span.size > period {
-      prove leaves == [leaves[0]] + fast
-      lemmas.travel_of_joined([leaves[0]], fast, from + step)
-    }
-  }
-
-  lemmas.elements_of_joined(slow, fast)
-  ranges.of_joined(slow, fast)
-  ranges.travel_is_in_range(slow, laps)
-  if from + span.size > period {
-    prove leaves == [leaves[0]] + fast
-    prove elements(slow) >= 2
-    lemmas.elements_of_joined([leaves[0]], fast)
-    ranges.of_joined([leaves[0]], fast)
-    ranges.travel_is_in_range(slow, laps + 1)
-  }
 }
 
 // A last span that steps from each row to the end of it only makes the rows longer.
@@ -498,21 +271,4 @@ proof fn joins_the_row(spans: [Span], row_size: Int) {
   }
 
   ranges.travel_is_in_range(last.leaves, last.from + last.size - 1)
-}
-
-pub proof fn row_is_in_range(spans: [Span], row: Int) {
-  require row >= 0
-  claim least(spans) <= reached(spans, row) <= most(spans)
-
-  if spans.last() is some(last) {
-    row_is_in_range(spans[..spans.size - 1], row / last.size)
-    ranges.travel_is_in_range(last.leaves, last.from + row % last.size)
-  }
-}
-
-proof fn first_combinations(spans: [Span], end: Int) {
-  require 0 <= end <= spans.size
-  claim combinations(spans[..end]) <= combinations(spans)
-
-  if end < spans.size { first_combinations(spans[..spans.size - 1], end) }
 }

@@ -100,10 +100,10 @@ spec fn are_spans_of(spans: [Span], axes: [Axis], corner: [Int], shape: [Int]) -
 
 proof fn spans_fit(spans: [Span], axes: [Axis], corner: [Int], shape: [Int]) {
   require are_spans_of(spans, axes, corner, shape)
-  claim windows.combinations(spans) == product(shape)
+  claim combinations(spans) == product(shape)
   claim product(shape) <= elements(leaves_of(axes))
-  claim windows.least(spans) >= lowest(leaves_of(axes))
-  claim windows.most(spans) <= highest(leaves_of(axes))
+  claim least(spans) >= lowest(leaves_of(axes))
+  claim most(spans) <= highest(leaves_of(axes))
 
   if axes.size > 0 {
     last = axes.size - 1
@@ -121,7 +121,7 @@ proof fn spans_add_up(spans: [Span], axes: [Axis], corner: [Int], shape: [Int], 
   spec point = point_in(corner, shape, index)
 
   claim is_inside(point, sizes_of(axes))
-  claim windows.reached(spans, index) == displacement(axes, point)
+  claim reached(spans, index) == displacement(axes, point)
 
   if axes.size > 0 {
     last = axes.size - 1
