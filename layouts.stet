@@ -42,7 +42,8 @@ import ./src/problem
 import ./src/proofs/lemmas
 import ./src/proofs/ranges { capacity, fits, highest, is_within, lowest }
 import ./src/span { Span, combinations, least, most, reached }
-import ./src/window as windows { Walk, Window }
+import ./src/walk { Walk }
+import ./src/window as windows { Window }
 
 pub type Count = flat.Count
 

@@ -1,7 +1,8 @@
 // Going from row to row of a box, without a division or a visit to every leaf.
 //
-// Each dial is an odometer over one span. Most steps turn only the last wheel of the last dial, and
-// a wheel or a dial turns about half as often as the one after it, or less.
+// A *dial* counts the steps of one span (span.stet), with a wheel (odometer.stet) for each of its
+// leaves. Most steps turn only the last wheel of the last dial, and a wheel or a dial turns about
+// half as often as the one after it, or less.
 import ./flat { Count }
 import ./odometer { Wheel, is_set, leaves_on }
 import ./proofs/lemmas

@@ -3,6 +3,7 @@ import ./flat { Count, Leaf, elements, travel }
 import ./proofs/lemmas
 import ./proofs/ranges { fits }
 
+// One digit of an index: how many steps have been taken along a leaf.
 pub data Wheel { leaf: Leaf, turns: Int = 0 }
 
 pub spec fn leaves_on(wheels: [Wheel]) -> [Leaf] { wheels.map(wheel => wheel.leaf) }

@@ -1,6 +1,6 @@
 // One side of a box: a range of coordinates along one axis, which may be nested.
 //
-// A *step* counts those coordinates from 0. A *strip* is some steps in a row that only the fastest
+// A *step* counts those coordinates from 0. A *strip* is a range of steps that only the fastest
 // leaf tells apart, so that they're evenly spaced. The axis `(2,3):(10,2)` has the offsets 0, 2, 4,
 // 10, 12 and 14. Its span of four coordinates from 1 has the strips 2, 4 and 10, 12.
 part proofs/span
