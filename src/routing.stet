@@ -20,7 +20,7 @@ data Line { size: Count, from: Int, to: Int }
 fn Layout.route(self, destination: Layout, box: CopyBox) -> Route? {
   proved require @has_box(box.from, box.shape) and destination.has_box(box.to, box.shape)
   proved require destination.never_overlaps()
-  claim if result is some(route) { route.is_for(self, destination, box) }
+  claim if result is some(route) { route.covers(self, destination, box) }
   claim if result is some(route) and self == destination {
     route.source.leaves == route.destination.leaves
   }
@@ -32,7 +32,7 @@ fn Layout.route(self, destination: Layout, box: CopyBox) -> Route? {
   order = storage_order(box.shape, guide)
   from = @track(box.from, box.shape, order, guide)
   to = destination.track(box.to, box.shape, order, guide)
-  proof tracks_have_the_box(from, to, self, destination, box, order)
+  proof tracks_cover_the_box(from, to, self, destination, box, order)
 
   // This always holds in a layout that's safe to write to, but it's quicker to check than to prove.
   if not is_rising(to.leaves) { return none }
@@ -67,7 +67,7 @@ fn is_longer(a: Int, b: Int) -> Bool { max(i128(a), -i128(a)) > max(i128(b), -i1
 fn Layout.track(self, corner: [Int], shape: [Int], order: [Int], guide: [Leaf]) -> Track {
   proved require @has_leaves_for_axes() and @has_box(corner, shape) and not shape.has(0)
   proved require are_long_axes(order, shape) and guide.size == shape.size
-  claim result.follows(self, corner, shape, order, guide)
+  claim result.traces(self, corner, shape, order, guide)
 
   proof of_unnested(self)
   spec entry = entry_of(corner, shape, guide)

@@ -92,7 +92,7 @@ fn Layout.shift(self, box: CopyBox) -> Shift fails Problem {
 
 fn Route.shift(self) -> Shift {
   proved require @source.leaves == @destination.leaves
-  claim result.moves.done() == 0 and result.follows(self) and result.is_safe()
+  claim result.moves.done() == 0 and result.goes_along(self) and result.is_safe()
 
   if @destination.start <= @source.start {
     forward = Shift { moves: @source.moves_to(@destination), mirror: none }
@@ -113,7 +113,7 @@ fn Route.shift(self) -> Shift {
 
 fn Layout.shift_by_index(self, box: CopyBox) -> Shift {
   proved require @has_places(box) and @never_overlaps()
-  claim result.moves.done() == 0 and result.is_for(self, box) and result.is_safe()
+  claim result.moves.done() == 0 and result.goes_by_index(self, box) and result.is_safe()
 
   proof box_is_in_storage(self, box.from, box.shape)
   proof box_is_in_storage(self, box.to, box.shape)

@@ -30,6 +30,31 @@ pub spec fn Layout.position_in(self, corner: [Int], shape: [Int], index: Int) ->
   @position(index_at(point_in(corner, shape, index), @dimensions()))
 }
 
+// Whether `total` pairs of offsets have each element of a box and no others, in any order.
+spec fn covers_box(
+  total: Int,
+  from: fn(Int) -> Int,
+  to: fn(Int) -> Int,
+  source: Layout,
+  destination: Layout,
+  box: CopyBox,
+) -> Bool {
+  source.has_box(box.from, box.shape)
+    and destination.has_box(box.to, box.shape)
+    and (every index in 0..product(box.shape) {
+      any count in 0..total {
+        from(count) == source.position_in(box.from, box.shape, index)
+          and to(count) == destination.position_in(box.to, box.shape, index)
+      }
+    })
+    and every count in 0..total {
+      any index in 0..product(box.shape) {
+        from(count) == source.position_in(box.from, box.shape, index)
+          and to(count) == destination.position_in(box.to, box.shape, index)
+      }
+    }
+}
+
 // Any coordinates inside a box have an index, whose element is that far from the corner.
 pub proof fn box_has_every_point(corner: [Int], shape: [Int], point: [Int]) {
   require corner.size == shape.size, is_inside(point, shape)

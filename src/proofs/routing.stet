@@ -23,8 +23,20 @@ spec fn Route.to(self, count: Int) -> Int { @destination.at(count) }
 
 spec fn Route.total(self) -> Int { @destination.size() }
 
-spec fn Route.is_for(self, source: Layout, destination: Layout, box: CopyBox) -> Bool {
-  have_box(@source, @destination, source, destination, box)
+// Whether a route has each element of this box and no others, in any order.
+spec fn Route.covers(self, source: Layout, destination: Layout, box: CopyBox) -> Bool {
+  tracks_cover(@source, @destination, source, destination, box)
+}
+
+// The same of two tracks, before they're known to make a route.
+spec fn tracks_cover(
+  from: Track,
+  to: Track,
+  source: Layout,
+  destination: Layout,
+  box: CopyBox,
+) -> Bool {
+  covers_box(to.size(), count => from.at(count), count => to.at(count), source, destination, box)
 }
 
 spec fn Route.has_line(self, line: Line) -> Bool {
@@ -40,30 +52,6 @@ spec fn Route.has_line_starts(self, starts: Moves) -> Bool {
     and every index in 0..starts.total() {
       starts.from(index) == @source.start + travel(@source.leaves[..slower], index)
         and starts.to(index) == @destination.start + travel(@destination.leaves[..slower], index)
-    }
-}
-
-// Whether two tracks pair up each element of a box, and no others.
-spec fn have_box(
-  from: Track,
-  to: Track,
-  source: Layout,
-  destination: Layout,
-  box: CopyBox,
-) -> Bool {
-  source.has_box(box.from, box.shape)
-    and destination.has_box(box.to, box.shape)
-    and (every index in 0..product(box.shape) {
-      any count in 0..to.size() {
-        from.at(count) == source.position_in(box.from, box.shape, index)
-          and to.at(count) == destination.position_in(box.to, box.shape, index)
-      }
-    })
-    and every count in 0..to.size() {
-      any index in 0..product(box.shape) {
-        from.at(count) == source.position_in(box.from, box.shape, index)
-          and to.at(count) == destination.position_in(box.to, box.shape, index)
-      }
     }
 }
 
@@ -112,7 +100,8 @@ spec fn turn_of(index: Int, shape: [Int], order: [Int], guide: [Leaf]) -> Int {
   index_at(picked(steps_to(index, shape, guide), order), picked(shape, order))
 }
 
-spec fn Track.follows(
+// Whether a track has this box's long axes in this order, flipped where `guide` runs backward.
+spec fn Track.traces(
   self,
   layout: Layout,
   corner: [Int],
@@ -131,7 +120,7 @@ spec fn Track.follows(
     and strides_of(@leaves) == picked(flipped_strides(layout.leaves, guide), order)
 }
 
-proof fn tracks_have_the_box(
+proof fn tracks_cover_the_box(
   from: Track,
   to: Track,
   source: Layout,
@@ -141,10 +130,10 @@ proof fn tracks_have_the_box(
 ) {
   spec guide = destination.leaves
 
-  require from.follows(source, box.from, box.shape, order, guide)
-  require to.follows(destination, box.to, box.shape, order, guide), destination.never_overlaps()
+  require from.traces(source, box.from, box.shape, order, guide)
+  require to.traces(destination, box.to, box.shape, order, guide), destination.never_overlaps()
 
-  claim have_box(from, to, source, destination, box) and flat.same_sizes(from.leaves, to.leaves)
+  claim tracks_cover(from, to, source, destination, box) and flat.same_sizes(from.leaves, to.leaves)
   claim from.is_sound() and to.is_sound()
 
   total = product(box.shape)
@@ -184,7 +173,7 @@ proof fn turns_cover_the_box(
       and to.at(turns[index]) == destination.position_in(box.to, box.shape, index)
   }
 
-  claim have_box(from, to, source, destination, box)
+  claim tracks_cover(from, to, source, destination, box)
 
   box_never_overlaps(destination, box.to, box.shape)
   pigeonhole_in_range(turns, turn => turn, 0, turns.size)
@@ -206,7 +195,7 @@ proof fn track_has_the_size(
   order: [Int],
   guide: [Leaf],
 ) {
-  require track.follows(layout, corner, shape, order, guide)
+  require track.traces(layout, corner, shape, order, guide)
   claim track.size() == product(shape) and 0 < track.size() <= layout.size
   claim every leaf in track.leaves { leaf.size >= 2 }
 
@@ -235,7 +224,7 @@ proof fn element_has_its_turn(
   guide: [Leaf],
   index: Int,
 ) {
-  require track.follows(layout, corner, shape, order, guide), 0 <= index < product(shape)
+  require track.traces(layout, corner, shape, order, guide), 0 <= index < product(shape)
 
   spec turn = turn_of(index, shape, order, guide)
 

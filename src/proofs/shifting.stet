@@ -42,30 +42,18 @@ spec fn Layout.has_places(self, box: CopyBox) -> Bool {
 
 // Whether a shift has each element of this box and no others, in any order.
 spec fn Shift.covers(self, layout: Layout, box: CopyBox) -> Bool {
-  layout.has_places(box)
-    and (every index in 0..product(box.shape) {
-      any count in 0..@moves.total() {
-        @from(count) == layout.position_in(box.from, box.shape, index)
-          and @to(count) == layout.position_in(box.to, box.shape, index)
-      }
-    })
-    and every count in 0..@moves.total() {
-      any index in 0..product(box.shape) {
-        @from(count) == layout.position_in(box.from, box.shape, index)
-          and @to(count) == layout.position_in(box.to, box.shape, index)
-      }
-    }
+  covers_box(@moves.total(), count => @from(count), count => @to(count), layout, layout, box)
 }
 
 // Whether it goes along this route, one way or the other.
-spec fn Shift.follows(self, route: Route) -> Bool {
+spec fn Shift.goes_along(self, route: Route) -> Bool {
   @moves.total() == route.total() and every count in 0..@moves.total() {
     @from(count) == route.from(@index(count)) and @to(count) == route.to(@index(count))
   }
 }
 
 // Whether it goes by the indexes of this box, one way or the other.
-spec fn Shift.is_for(self, layout: Layout, box: CopyBox) -> Bool {
+spec fn Shift.goes_by_index(self, layout: Layout, box: CopyBox) -> Bool {
   layout.has_places(box)
     and @moves.total() == product(box.shape)
     and every count in 0..@moves.total() {
@@ -112,7 +100,7 @@ proof fn move_is_clear(shift: Shift, done: Int, move: Move, size: Int) {
 
 // Going from a count to an index twice leads back, so each index has its turn.
 proof fn shift_has_every_index(shift: Shift, layout: Layout, box: CopyBox) {
-  require shift.is_for(layout, box)
+  require shift.goes_by_index(layout, box)
   claim shift.covers(layout, box)
 
   prove every index in 0..product(box.shape) {
@@ -122,7 +110,7 @@ proof fn shift_has_every_index(shift: Shift, layout: Layout, box: CopyBox) {
 }
 
 proof fn shift_covers_its_route(shift: Shift, route: Route, layout: Layout, box: CopyBox) {
-  require shift.follows(route), route.is_for(layout, layout, box), layout.has_places(box)
+  require shift.goes_along(route), route.covers(layout, layout, box), layout.has_places(box)
   claim shift.covers(layout, box)
 
   prove every count in 0..route.total() {
@@ -134,7 +122,7 @@ proof fn shift_covers_its_route(shift: Shift, route: Route, layout: Layout, box:
 // A shift toward lower offsets reads above all that it has written, and one toward higher offsets
 // reads below.
 proof fn shift_on_route_is_safe(shift: Shift, route: Route) {
-  require shift.follows(route), route.source.leaves == route.destination.leaves
+  require shift.goes_along(route), route.source.leaves == route.destination.leaves
   require (shift.mirror is none) == (route.destination.start <= route.source.start)
   claim shift.is_safe()
 
@@ -165,7 +153,7 @@ proof fn route_is_mirrored(route: Route) {
 }
 
 proof fn shift_is_safe(shift: Shift, layout: Layout, box: CopyBox) {
-  require shift.is_for(layout, box), layout.never_overlaps()
+  require shift.goes_by_index(layout, box), layout.never_overlaps()
   require layout.size == 0 or (shift.mirror is none) == (box.to <= box.from)
   claim shift.is_safe()
 
