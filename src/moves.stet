@@ -5,7 +5,8 @@ part of layouts
 // from `to` in the destination's.
 pub data Move { from: Int, to: Int, size: Int }
 
-// The moves of a copy, in the order of the box's elements. Each is worked out when it's asked for.
+// The moves of a copy, each worked out when it's asked for. Those that a caller gets go with the
+// box's last axis fastest. Inside a copy, they may go in the order of a route instead.
 pub type Moves { source: Walk, destination: Walk }
   claim @source.window.size == @destination.window.size and @source.index == @destination.index
   claim @source.is_ready() and @destination.is_ready()

@@ -16,7 +16,8 @@ type Route { source: Track, destination: Track }
 // A route's fastest axis, with its stride in each storage.
 data Line { size: Count, from: Int, to: Int }
 
-// Returns none if an axis is nested or the box is empty.
+// Returns none if an axis is nested, if the box is empty, or if the destination's offsets wouldn't
+// rise all along the route. The copy then goes by index.
 fn Layout.route(self, destination: Layout, box: CopyBox) -> Route? {
   proved require @has_box(box.from, box.shape) and destination.has_box(box.to, box.shape)
   proved require destination.never_overlaps()
@@ -111,17 +112,27 @@ fn is_rising(leaves: [Leaf]) -> Bool {
   true
 }
 
-fn Track.moves_to(self, other: Track) -> Moves {
-  proved require @is_sound() and other.is_sound() and flat.same_sizes(@leaves, other.leaves)
-  claim result.done() == 0 and result.total() == other.size()
-  claim every count in 0..other.size() {
-    result.from(count) == @at(count) and result.to(count) == other.at(count)
+fn Route.moves(self) -> Moves {
+  claim result.done() == 0 and result.total() == @total()
+  claim every count in 0..@total() {
+    result.from(count) == @from(count) and result.to(count) == @to(count)
   }
 
-  proof lemmas.same_sizes_same_elements(@leaves, other.leaves)
+  @moves_along(@destination.leaves.size)
+}
+
+// The moves along the slowest `rank` axes, with the others at their first element.
+fn Route.moves_along(self, rank: Int) -> Moves {
+  proved require 0 <= rank <= @destination.leaves.size
+  claim result.done() == 0 and @has_moves_along(rank, result)
+
+  proof ranges.slice_is_within(@source.leaves, 0, rank)
+  proof ranges.slice_is_within(@destination.leaves, 0, rank)
+  proof lemmas.elements_of_slices(@destination.leaves, rank)
+  proof lemmas.same_sizes_same_elements(@source.leaves[..rank], @destination.leaves[..rank])
   Moves {
-    source: Walk(windows.whole(@start, @leaves)),
-    destination: Walk(windows.whole(other.start, other.leaves)),
+    source: Walk(windows.whole(@source.start, @source.leaves[..rank])),
+    destination: Walk(windows.whole(@destination.start, @destination.leaves[..rank])),
   }
 }
 
@@ -139,10 +150,10 @@ fn Route.apply<T: Copy>(self, storage: [T], edit into: [T]) fails Problem {
   }
 
   proof route_rises(self)
-  line = @line() else return @source.moves_to(@destination).apply(storage, edit into)
+  line = @line() else return @moves().apply(storage, edit into)
 
   // A transposing copy waits for memory at every item, and a short loop waits for many at once.
-  starts = @line_starts()
+  starts = @moves_along(@destination.leaves.size - 1)
   spec all = starts
   spec before = into
   spec var lines = 0
@@ -178,20 +189,6 @@ fn Route.line(self) -> Line? {
   (from, to) = (try @source.leaves.last(), try @destination.leaves.last())
   if from.stride == 1 and to.stride == 1 { return none }
   Line { size: to.size, from: from.stride, to: to.stride }
-}
-
-// A move for the first element of each line.
-fn Route.line_starts(self) -> Moves {
-  proved require @destination.leaves.size > 0
-  claim result.done() == 0 and @has_line_starts(result)
-
-  slower = @destination.leaves.size - 1
-  proof ranges.slice_is_within(@source.leaves, 0, slower)
-  proof lemmas.same_sizes_same_elements(@source.leaves[..slower], @destination.leaves[..slower])
-  Moves {
-    source: Walk(windows.whole(@source.start, @source.leaves[..slower])),
-    destination: Walk(windows.whole(@destination.start, @destination.leaves[..slower])),
-  }
 }
 
 fn Line.move_at(self, start: Move, step: Int) -> Move {

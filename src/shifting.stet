@@ -1,15 +1,14 @@
 // Copying a box to another place in the same layout and storage.
 //
-// The two boxes may overlap, so each element has to be read before it's written over. Every element
-// shifts by the same number of indexes, and no two share an offset. So a box that goes to earlier
-// indexes is copied from its first element on, and one that goes to later indexes from its last.
+// The two places may overlap, so each element has to be read before it's written over. Along a
+// route, the offsets only rise, and every element shifts by the same distance in storage. In the
+// order of indexes, every element shifts by the same number of those, and no two share an offset.
+// So in either order, a box that goes to an earlier place is copied from its first element on, and
+// one that goes to a later place from its last.
 //
 // Moves only come first to last, but a layout is symmetric: the element that's some indexes before
 // the last is as far from it as the one that many after the first, in the opposite direction. So
 // the moves of a box's mirror image, mirrored back, are the box's own from last to first.
-//
-// Where no axis is nested, the box goes along a route instead, on which the offsets only rise.
-// Every element then shifts by the same distance in storage, and the direction goes by that.
 part of layouts
 
 // The moves of a box within one layout, in an order that's safe. If there's a mirror, `moves` are
@@ -22,7 +21,7 @@ type Shift { moves: Moves, mirror: Mirror? }
       and 0 <= image_in(@mirror, @moves.to(index)) <= Int.max_value()
   }
 
-// Two offsets that are each other's image, such as those of a layout's first and last elements.
+// The offsets of a layout's first and last elements, which are each other's image.
 type Mirror { first: Count, last: Count }
 
 // Copies a box to another place in this layout, and duplicates neither the storage nor the box.
@@ -79,66 +78,72 @@ fn Layout.shift(self, box: CopyBox) -> Shift fails Problem {
   @check_move(self, box)
   proof box_is_in_storage(self, box.from, box.shape)
   proof box_is_in_storage(self, box.to, box.shape)
-  if @route(self, box) is some(route) {
-    along = route.shift()
-    proof shift_covers_its_route(along, route, self, box)
-    return along
-  }
-
-  by_index = @shift_by_index(box)
-  proof shift_has_every_index(by_index, self, box)
-  by_index
+  route = @route(self, box)
+  mirror = if goes_later(box, route) { @mirror() } else { none }
+  along = take route else return @shift_by_index(box, mirror)
+  spec whole = along
+  proof route_has_an_image(along, mirror, self, box)
+  shift = along.shift(mirror)
+  proof shift_covers_its_route(shift, whole, self, box)
+  shift
 }
 
-fn Route.shift(self) -> Shift {
-  proved require @source.leaves == @destination.leaves
-  claim result.moves.done() == 0 and result.goes_along(self) and result.is_safe()
-
-  if @destination.start <= @source.start {
-    forward = Shift { moves: @source.moves_to(@destination), mirror: none }
-
-    // Each element goes to an offset that no later element is read from.
-    proof shift_on_route_is_safe(forward, self)
-    return forward
+// Whether a box goes to a later place: on its route if it has one, and otherwise by index.
+fn goes_later(box: CopyBox, route: Route?) -> Bool {
+  if route is some(along) {
+    along.destination.start > along.source.start
+  } else {
+    box.to > box.from
   }
-
-  // Each of the two places is the other's mirror image.
-  proof route_is_mirrored(self)
-  last = @destination.start + flat.distance(@destination.leaves, size_of(@destination.leaves) - 1)
-  mirror = Mirror { first: @source.start, last }
-  backward = Shift { moves: @destination.moves_to(@source), mirror }
-  proof shift_on_route_is_safe(backward, self)
-  backward
 }
 
-fn Layout.shift_by_index(self, box: CopyBox) -> Shift {
-  proved require @has_places(box) and @never_overlaps()
+// Returns none if the layout has no elements.
+fn Layout.mirror(self) -> Mirror? {
+  claim (result is none) == (@size == 0) and @has_mirror(result)
+
+  if @size == 0 { return none }
+  Mirror { first: @start, last: @start + flat.distance(@leaves, @size - 1) }
+}
+
+fn Route.shift(take self, mirror: Mirror?) -> Shift {
+  proved require @source.leaves == @destination.leaves and @has_image_in(mirror)
+  proved require (mirror is none) == (@destination.start <= @source.start)
+  claim result.moves.done() == 0 and result.goes_along(old self) and result.is_safe()
+
+  spec route = self
+  seen = if mirror is some(ends) { @mirrored(ends) } else { self }
+  shift = Shift { moves: seen.moves(), mirror }
+
+  // Each element goes to an offset that no later element is read from.
+  proof shift_on_route_is_safe(shift, route)
+  shift
+}
+
+fn Layout.shift_by_index(self, box: CopyBox, mirror: Mirror?) -> Shift {
+  proved require @has_places(box) and @never_overlaps() and @has_mirror(mirror)
+  proved require @size == 0 or (mirror is none) == (box.to <= box.from)
   claim result.moves.done() == 0 and result.goes_by_index(self, box) and result.is_safe()
+  claim result.covers(self, box)
 
   proof box_is_in_storage(self, box.from, box.shape)
   proof box_is_in_storage(self, box.to, box.shape)
-  if box.to <= box.from or @size == 0 {
-    forward = Shift { moves: @moves_by_index(self, box), mirror: none }
-
-    // Each element goes to an index that no later element is read from.
-    proof shift_is_safe(forward, self, box)
-    return forward
+  moves = if mirror is none {
+    @moves_by_index(self, box)
+  } else {
+    image = @mirrored_box(box)
+    proof box_is_mirrored(self, box.from, image.from, box.shape)
+    proof box_is_mirrored(self, box.to, image.to, box.shape)
+    proof box_is_in_storage(self, image.from, box.shape)
+    proof box_is_in_storage(self, image.to, box.shape)
+    @moves_by_index(self, image)
   }
 
-  image = CopyBox {
-    from: @mirrored_corner(box.from, box.shape),
-    to: @mirrored_corner(box.to, box.shape),
-    shape: box.shape,
-  }
+  shift = Shift { moves, mirror }
 
-  mirror = Mirror { first: @start, last: @start + flat.distance(@leaves, @size - 1) }
-  proof box_is_mirrored(self, box.from, image.from, box.shape)
-  proof box_is_mirrored(self, box.to, image.to, box.shape)
-  proof box_is_in_storage(self, image.from, box.shape)
-  proof box_is_in_storage(self, image.to, box.shape)
-  backward = Shift { moves: @moves_by_index(self, image), mirror }
-  proof shift_is_safe(backward, self, box)
-  backward
+  // Each element goes to an index that no later element is read from.
+  proof shift_is_safe(shift, self, box)
+  proof shift_has_every_index(shift, self, box)
+  shift
 }
 
 Shift is Iterator {
@@ -166,6 +171,35 @@ Shift is Iterator {
       to: mirror.image_of(move.to, move.size),
       size: move.size,
     }
+  }
+}
+
+// The route of the box's mirror image, which has the same leaves and begins somewhere else.
+fn Route.mirrored(take self, mirror: Mirror) -> Route {
+  spec route = old self
+  spec last = route.total() - 1
+
+  proved require @source.leaves == @destination.leaves and @has_image_in(mirror)
+  claim result.total() == route.total() and every count in 0..route.total() {
+    result.from(count) == image_in(mirror, route.from(last - count))
+      and result.to(count) == image_in(mirror, route.to(last - count))
+  }
+
+  proof track_is_mirrored(@source, mirror)
+  proof track_is_mirrored(@destination, mirror)
+  length = flat.distance(@source.leaves, size_of(@source.leaves) - 1) + 1
+  @source.start = mirror.image_of(@source.start, length)
+  @destination.start = mirror.image_of(@destination.start, length)
+  self
+}
+
+fn Layout.mirrored_box(self, box: CopyBox) -> CopyBox {
+  proved require @has_places(box)
+
+  CopyBox {
+    from: @mirrored_corner(box.from, box.shape),
+    to: @mirrored_corner(box.to, box.shape),
+    shape: box.shape,
   }
 }
 

@@ -45,13 +45,13 @@ spec fn Route.has_line(self, line: Line) -> Bool {
   line.size == to.size and line.from == from.stride and line.to == to.stride
 }
 
-spec fn Route.has_line_starts(self, starts: Moves) -> Bool {
-  slower = @destination.leaves.size - 1
-  slower >= 0
-    and starts.total() == elements(@destination.leaves[..slower])
-    and every index in 0..starts.total() {
-      starts.from(index) == @source.start + travel(@source.leaves[..slower], index)
-        and starts.to(index) == @destination.start + travel(@destination.leaves[..slower], index)
+// Whether these moves go along the slowest `rank` axes.
+spec fn Route.has_moves_along(self, rank: Int, moves: Moves) -> Bool {
+  0 <= rank <= @destination.leaves.size
+    and moves.total() == elements(@destination.leaves[..rank])
+    and every index in 0..moves.total() {
+      moves.from(index) == @source.start + travel(@source.leaves[..rank], index)
+        and moves.to(index) == @destination.start + travel(@destination.leaves[..rank], index)
     }
 }
 
@@ -394,7 +394,8 @@ proof fn climbing_leaves_rise(leaves: [Leaf], a: Int, b: Int) {
 
 // A line's second element lies between its first and the next line's, so no two starts touch.
 proof fn is_a_line(route: Route, line: Line, starts: Moves, lines: Int, start: Move) {
-  require route.has_line(line), route.has_line_starts(starts), starts.has_move(lines, start)
+  require route.has_line(line), route.has_moves_along(route.destination.leaves.size - 1, starts)
+  require starts.has_move(lines, start)
 
   spec first = lines * line.size
 

@@ -5,6 +5,21 @@ spec fn image_in(mirror: Mirror?, offset: Int) -> Int {
   if mirror is some(ends) { ends.first + ends.last - offset } else { offset }
 }
 
+// Whether this is the layout's mirror, if it's one at all.
+spec fn Layout.has_mirror(self, mirror: Mirror?) -> Bool {
+  ends = mirror else return true
+  @size > 0 and ends.first == @start and ends.last == @position(@size - 1)
+}
+
+// Whether the image of each element could be an offset.
+spec fn Track.has_image_in(self, mirror: Mirror?) -> Bool {
+  every count in 0..@size() { 0 <= image_in(mirror, @at(count)) < Int.max_value() }
+}
+
+spec fn Route.has_image_in(self, mirror: Mirror?) -> Bool {
+  @source.has_image_in(mirror) and @destination.has_image_in(mirror)
+}
+
 // Where the element that's copied after `count` others comes from, and where it goes.
 spec fn Shift.from(self, count: Int) -> Int { image_in(@mirror, @moves.from(count)) }
 
@@ -136,19 +151,52 @@ proof fn shift_on_route_is_safe(shift: Shift, route: Route) {
   }
 }
 
-proof fn route_is_mirrored(route: Route) {
-  require route.source.leaves == route.destination.leaves
+// The image of any element is another element of the layout.
+proof fn route_has_an_image(route: Route, mirror: Mirror?, layout: Layout, box: CopyBox) {
+  require route.covers(layout, layout, box), route.source.leaves == route.destination.leaves
+  require layout.has_mirror(mirror)
+  claim route.has_image_in(mirror)
 
-  spec last = route.total() - 1
+  image_is_in_storage(layout, mirror, box.from, box.shape)
+  image_is_in_storage(layout, mirror, box.to, box.shape)
+}
 
-  claim every count in 0..route.total() {
-    route.to(count) + route.from(last - count) == route.from(0) + route.to(last)
-      and route.from(count) + route.to(last - count) == route.from(0) + route.to(last)
-      and 0 <= min(route.from(count), route.to(count))
-      and max(route.from(count), route.to(count)) < Int.max_value()
+proof fn image_is_in_storage(layout: Layout, mirror: Mirror?, corner: [Int], shape: [Int]) {
+  require layout.has_box(corner, shape), layout.has_mirror(mirror)
+  claim every index in 0..product(shape) {
+    0 <= image_in(mirror, layout.position_in(corner, shape, index)) < layout.storage_size
   } by {
-    lemmas.travel_is_symmetric(route.source.leaves, count)
-    ranges.travel_is_in_range(route.source.leaves, count)
+    sizes = layout.dimensions()
+    box_has_different_elements(corner, shape, sizes, index, index)
+    element = index_at(point_in(corner, shape, index), sizes)
+    lemmas.travel_is_symmetric(layout.leaves, element)
+    prove 0 <= layout.position(layout.size - 1 - element) < layout.storage_size
+  }
+}
+
+// A track's leaves lead through its image too, if they begin at the image of its last element.
+proof fn track_is_mirrored(track: Track, mirror: Mirror) {
+  require track.is_sound(), track.rises(), track.has_image_in(mirror)
+
+  spec last = track.size() - 1
+  spec start = image_in(mirror, track.at(last))
+
+  claim track.at(last) >= track.start >= 0 and fits(start, track.leaves)
+  claim 0 <= start and image_in(mirror, track.start) < Int.max_value()
+  claim every count in 0..track.size() {
+    start + travel(track.leaves, count) == image_in(mirror, track.at(last - count))
+  } by {
+    lemmas.travel_is_symmetric(track.leaves, count)
+  }
+
+  prove track.at(0) == track.start
+  climbing_leaves_rise(track.leaves, last, last)
+  ranges.ends_are_reached(track.leaves)
+  prove every count in 0..track.size() {
+    0 <= start + travel(track.leaves, count) < Int.max_value()
+  } by {
+    lemmas.travel_is_symmetric(track.leaves, count)
+    prove 0 <= image_in(mirror, track.at(last - count)) < Int.max_value()
   }
 }
 
