@@ -9,6 +9,7 @@ must not panic
 must terminate
 
 part src/axes
+part src/axis_leaves
 part src/composing
 part src/copy_checks
 part src/copying

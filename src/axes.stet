@@ -16,14 +16,12 @@ pub fn Layout.rank(self) -> Int {
 pub fn Layout.shape(self) -> List<Int> {
   claim result == @dimensions()
 
-  var sizes = List<Int>(), first = 0
-  for at, outline in @outlines {
-    invariant first == leaf_total(@outlines[..at]) and sizes == @dimensions()[..at]
+  var sizes = List<Int>()
+  sizes.reserve(@rank())
+  for at, leaves in @leaves_by_axis() {
+    invariant _rest.is_at(self, at) and sizes == @dimensions()[..at]
 
-    proof part_fits(self, at)
-    prove @leaves[first..first + outline.leaf_count] == @parts()[at].leaves
-    sizes.push(size_of(@leaves[first..first + outline.leaf_count]))
-    first += outline.leaf_count
+    sizes.push(size_of(leaves))
   }
 
   sizes
@@ -39,6 +37,8 @@ pub fn Layout.at(self, coordinates: [Int]) -> Int fails Problem {
 
   check_rank(coordinates.size, @rank())
 
+  // This cuts the leaves by hand, since it may be called for every element, and `leaves_by_axis`
+  // would cost about 7% more instructions.
   var offset = @start, first = 0
   for at, coordinate in coordinates {
     invariant first == leaf_total(@outlines[..at])
@@ -128,12 +128,12 @@ fn Layout.axes(self) -> List<Axis> {
     part_fits(self, axis)
   }
 
-  var axes = List<Axis>(), first = 0
-  for at, outline in @outlines {
-    invariant first == leaf_total(@outlines[..at]) and axes == @parts()[..at]
+  var axes = List<Axis>()
+  axes.reserve(@rank())
+  for at, leaves in @leaves_by_axis() {
+    invariant _rest.is_at(self, at) and axes == @parts()[..at]
 
-    axes.push(Axis { leaves: @leaves[first..first + outline.leaf_count], outline })
-    first += outline.leaf_count
+    axes.push(Axis { leaves, outline: @outlines[at] })
   }
 
   axes

@@ -56,7 +56,11 @@ fn Layout.check_box(self, side: Side, corner: [Int], shape: [Int]) fails Problem
 
   check_rank(corner.size, @rank())
   check_rank(shape.size, @rank())
-  for axis, size in @shape() {
+  for axis, leaves in @leaves_by_axis() {
+    invariant _rest.is_at(self, axis)
+    invariant box_is_inside(corner[..axis], shape[..axis], @dimensions()[..axis])
+
+    size = size_of(leaves)
     if shape[axis] < 0 { fail :negative_size(shape[axis]) }
     if not (0 <= corner[axis] <= size - shape[axis]) {
       fail :box_outside(side, axis, corner[axis], shape[axis], size)

@@ -15,24 +15,21 @@ pub fn Layout.merged_within_axes(self) -> Layout {
   claim result.has_offsets_of(self) and result.dimensions() == @dimensions()
   claim result.storage_size == @storage_size
 
-  var leaves = List<Leaf>(), outlines = List<Outline>(), first = 0
+  var leaves = List<Leaf>(), outlines = List<Outline>()
+  outlines.reserve(@rank())
   spec var done: [Axis] = []
-  for at, outline in @outlines {
-    invariant first == leaf_total(@outlines[..at]) and leaf_total(outlines) == leaves.size
-    invariant first <= @leaves.size and agree(leaves, @leaves[..first])
-    invariant is_within(0, leaves, @leaves[..first])
+  for at, axis in @leaves_by_axis() {
+    invariant _rest.is_at(self, at) and leaf_total(outlines) == leaves.size
+    invariant agree(leaves, @leaves_before(at)) and is_within(0, leaves, @leaves_before(at))
     invariant leaves == leaves_of(done) and outlines == done.map(axis => axis.outline)
     invariant sizes_of(done) == @dimensions()[..at]
 
-    axis = @leaves[first..first + outline.leaf_count]
-    proof ranges.slice_is_within(@leaves, first, first + axis.size)
     fewer = flat.at_least_one(flat.merged(axis))
-    proof lemmas.joined_agree(@leaves[..first], axis, leaves, fewer)
-    proof ranges.joined_within(@leaves[..first], axis, leaves, fewer)
+    proof lemmas.joined_agree(@leaves_before(at), axis, leaves, fewer)
+    proof ranges.joined_within(@leaves_before(at), axis, leaves, fewer)
     leaves.extend(fewer)
     outlines.push(nesting.group(nesting.unnested(fewer.size)))
     spec done = done + [Axis { leaves: fewer, outline: outlines[at] }]
-    first += axis.size
   }
 
   proof if @size > 0 { ranges.agreeing_have_one_range(leaves, @leaves) }

@@ -148,16 +148,13 @@ fn Layout.window(self, corner: [Int], shape: [Int]) -> Window {
     return windows.empty()
   }
 
-  var spans = List<Span>(), first = 0
-  for at, outline in @outlines {
-    invariant first == leaf_total(@outlines[..at])
+  var spans = List<Span>()
+  spans.reserve(@rank())
+  for at, leaves in @leaves_by_axis() {
+    invariant _rest.is_at(self, at)
     invariant are_spans_of(spans, @parts()[..at], corner[..at], shape[..at])
 
-    leaves = @leaves[first..first + outline.leaf_count]
-    proof part_fits(self, at)
-    prove leaves == @parts()[at].leaves
     spans.push(Span(leaves, corner[at], shape[at]))
-    first += leaves.size
   }
 
   proof spans_fit(spans, @parts(), corner, shape)

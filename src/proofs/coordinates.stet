@@ -151,11 +151,18 @@ proof fn same_sizes_same_shape(a: Layout, b: Layout) {
   }
 }
 
+// The leaves of the first so many axes.
+spec fn Layout.leaves_before(self, axis: Int) -> [Leaf] {
+  require 0 <= axis <= @outlines.size
+
+  @leaves[..leaf_total(@outlines[..axis])]
+}
+
 // How many elements the first so many axes have between them.
 spec fn Layout.elements_before(self, axis: Int) -> Int {
   require 0 <= axis <= @outlines.size
 
-  elements(@leaves[..leaf_total(@outlines[..axis])])
+  elements(@leaves_before(axis))
 }
 
 proof fn one_more_axis(layout: Layout, axis: Int) {
