@@ -1,6 +1,6 @@
 import layouts { Layout, Leaf, Problem, nest, parse, row_major }
 import random
-import ./model { Sample, coordinates_of, counting, draw, is_strided, listed, pick_range }
+import ./model { Sample, coordinates_of, counting, draw, has_composition, listed, pick_range }
 
 fn composed(outer: Str, inner: Str) -> Text { "{parse(outer).compose(parse(inner))}" }
 
@@ -56,13 +56,7 @@ test "with two outer leaves and no nested inner axis, it's only refused if no la
     }
 
     if inner.storage_size > outer.size { continue }
-
-    // A layout of this shape is the sum of a layout for each axis.
-    wanted = listed(inner).map(index => offsets[index])
-    down = listed(inner.axis(0)).map(index => offsets[index])
-    across = listed(inner.axis(1)).map(index => offsets[index])
-    sums = down.flat_map(first => across.map(offset => first + offset - wanted[0]))
-    expect composes(outer, inner) == (sums == wanted and is_strided(down) and is_strided(across))
+    expect composes(outer, inner) == has_composition(offsets, inner)
   }
 }
 

@@ -1,5 +1,5 @@
 // Small layouts to test with, and plain lists of offsets to compare them against.
-import layouts { Layout, row_major }
+import layouts { Layout, Leaf, Problem, row_major }
 import random
 
 pub type SmallSize = Int where 0 <= it <= 4
@@ -49,25 +49,48 @@ pub fn listed(layout: Layout) -> List<Int> {
   offsets
 }
 
-// Whether any sizes and strides give these offsets, by trying every size for the fastest leaf.
-pub fn is_strided(offsets: [Int]) -> Bool {
-  if offsets.size <= 1 { return true }
+// The leaves that give these offsets, by trying the largest size first for the fastest one.
+pub fn fewest_leaves(offsets: [Int]) -> List<Leaf>? {
+  if offsets.size == 1 { return [Leaf { size: 1, stride: 0 }] }
 
   stride = offsets[1] - offsets[0]
-  for size in 2..=offsets.size {
+  for size in reverse 2..=offsets.size {
     if offsets.size % size != 0 { continue }
     firsts = List.filled_by(offsets.size / size, row => offsets[row * size])
     rebuilt = firsts.flat_map(first => List.filled_by(size, step => first + step * stride))
-    if rebuilt == offsets and is_strided(firsts) { return true }
+    if rebuilt != offsets { continue }
+    if firsts.size == 1 { return [Leaf { size, stride }] }
+    if fewest_leaves(firsts) is some(slower) { return slower + [Leaf { size, stride }] }
   }
 
-  false
+  none
+}
+
+// Whether any sizes and strides give these offsets.
+fn is_strided(offsets: [Int]) -> Bool { offsets.is_empty() or fewest_leaves(offsets) is not none }
+
+// Whether some layout with this matrix's shape has the offsets that the matrix picks from a list.
+// It would be the sum of a layout for each axis.
+pub fn has_composition(offsets: [Int], matrix: Layout) -> Bool {
+  wanted = listed(matrix).map(index => offsets[index])
+  down = listed(matrix.axis(0)).map(index => offsets[index])
+  across = listed(matrix.axis(1)).map(index => offsets[index])
+  sums = down.flat_map(first => across.map(offset => first + offset - wanted[0]))
+  sums == wanted and is_strided(down) and is_strided(across)
 }
 
 // Expects `index_of` to give the index at each offset, and none in each gap.
 pub fn expect_found(layout: Layout) {
   offsets = listed(layout)
   for offset in -1..=layout.storage_size { expect layout.index_of(offset) == offsets.find(offset) }
+}
+
+pub type Outcome<T> = answer(T) | refusal(Problem)
+
+// How a call ends, as a value that can be compared.
+pub fn outcome<T: Owned>(call: fn() -> T fails Problem) -> Outcome<T> {
+  answer = call() catch problem { return :refusal(problem) }
+  :answer(answer)
 }
 
 pub fn counting(size: Int) -> List<Int> { List.filled_by(size, index => index) }
@@ -144,9 +167,13 @@ pub fn draw_tile(total: Int, edit rng: random.Rng) -> Layout {
   regrouped(Layout(leaves.map(leaf => Int(leaf.size)), leaves.map(leaf => leaf.stride)), edit rng)
 }
 
+pub fn divisors(number: Int) -> List<Int> {
+  counting(number + 1).filter(n => n > 0 and number % n == 0)
+}
+
 pub fn draw_divisor(number: Int, edit rng: random.Rng) -> Int {
-  divisors = counting(number + 1).filter(n => n > 0 and number % n == 0)
-  divisors[rng.below(divisors.size)]
+  choices = divisors(number)
+  choices[rng.below(choices.size)]
 }
 
 // One to four sizes that multiply to a positive number. Any of them may be 1.

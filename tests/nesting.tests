@@ -1,7 +1,7 @@
 // A composition keeps the inner layout's nesting wherever it can.
-import layouts { Layout, Leaf, nest, parse }
+import layouts { Layout, Problem, nest, parse }
 import random
-import ./model { Sample, counting, draw, draw_tile, listed, respelled }
+import ./model { Sample, counting, draw, draw_tile, fewest_leaves, listed, respelled }
 
 test "inner leaves that could merge are left apart" {
   expect parse("24:1").divided(parse("(2,3):(3,1)")) == parse("(4,(2,3)):(6,(3,1))")
@@ -42,13 +42,11 @@ test "inner leaves are kept, or else split, or else merged" (seed: u32) {
     inner = draw_inner(outer.size, edit rng)
     if inner.storage_size > outer.size { continue }
 
-    both: Layout? = outer.compose(inner) catch :not_strided { none }
-    if by_splitting(outer, inner) is some(wanted) {
-      expect both == wanted
-      if wanted.leaves.size == inner.leaves.size { kept += 1 } else { split += 1 }
-    } else {
-      expect both == by_splitting(outer, inner.merged_within_axes())
-      if both is not none { merged += 1 }
+    match check_nesting(outer, inner, () => outer.compose(inner)) {
+      :kept => kept += 1
+      :split => split += 1
+      :merged => merged += 1
+      :refused => {}
     }
   }
 
@@ -64,9 +62,7 @@ test "after two outer leaves, it's never refused if splitting will do, merged or
     inner = nest(axes.map(axis => respelled(axis, edit rng)))
     if inner.storage_size > outer.size { continue }
 
-    both: Layout? = outer.compose(inner) catch :not_strided { none }
-    expect both == (by_splitting(outer, inner) else by_splitting(outer, inner.merged_within_axes()))
-    if both is not none { accepted += 1 }
+    if check_nesting(outer, inner, () => outer.compose(inner)) != :refused { accepted += 1 }
   }
 
   expect accepted > 20
@@ -87,13 +83,26 @@ test "a tile's leaves are kept, or else split, or else merged" (seed: u32) {
     outer = draw_outer(edit rng)
     tile = draw_tile(outer.size, edit rng)
     inner = nest([tile.complement(outer.size), tile])
-    tiles: Layout? = outer.divided(tile) catch :not_strided { none }
-    expect tiles
-      == (by_splitting(outer, inner) else by_splitting(outer, inner.merged_within_axes()))
-    if tiles is not none { accepted += 1 }
+    if check_nesting(outer, inner, () => outer.divided(tile)) != :refused { accepted += 1 }
   }
 
   expect accepted > 20
+}
+
+// What became of a composition's inner leaves.
+type Fate = kept | split | merged | refused
+
+// Expects a call to compose two layouts by splitting the inner leaves, or else by merging and then
+// splitting them, and to be refused only if neither will do.
+fn check_nesting(outer: Layout, inner: Layout, call: fn() -> Layout fails Problem) -> Fate {
+  both: Layout? = call() catch :not_strided { none }
+  if by_splitting(outer, inner) is some(wanted) {
+    expect both == wanted
+    return if wanted.leaves.size == inner.leaves.size { :kept } else { :split }
+  }
+
+  expect both == by_splitting(outer, inner.merged_within_axes())
+  if both is none { :refused } else { :merged }
 }
 
 // The composition that splits each inner leaf as little as it can and merges none, if there is one.
@@ -112,23 +121,6 @@ fn by_splitting(outer: Layout, inner: Layout) -> Layout? {
   text = "{filled_in(nesting, sizes)}:{filled_in(nesting, strides)}+{offsets[inner.start]}"
   both = parse(text) catch :negative_offset(_) { return none }
   if listed(both) == listed(inner).map(index => offsets[index]) { both } else { none }
-}
-
-// The leaves that give these offsets, by trying the largest size first for the fastest one.
-fn fewest_leaves(offsets: [Int]) -> List<Leaf>? {
-  if offsets.size == 1 { return [Leaf { size: 1, stride: 0 }] }
-
-  stride = offsets[1] - offsets[0]
-  for size in reverse 2..=offsets.size {
-    if offsets.size % size != 0 { continue }
-    firsts = List.filled_by(offsets.size / size, row => offsets[row * size])
-    rebuilt = firsts.flat_map(first => List.filled_by(size, step => first + step * stride))
-    if rebuilt != offsets { continue }
-    if firsts.size == 1 { return [Leaf { size, stride }] }
-    if fewest_leaves(firsts) is some(slower) { return slower + [Leaf { size, stride }] }
-  }
-
-  none
 }
 
 // The sizes as they're printed, such as "(2,(3,4))". A lone leaf gets brackets too.

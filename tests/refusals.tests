@@ -1,8 +1,8 @@
 import layouts { Layout, Problem, parse }
+import ./model { outcome }
 
 fn reason(call: fn() -> Layout fails Problem) -> Text? {
-  _ = call() catch problem { return "{problem}" }
-  none
+  if outcome(call) is :refusal(problem) { "{problem}" } else { none }
 }
 
 test "a refusal prints its reason" {

@@ -1,5 +1,5 @@
 import layouts { Layout, parse, row_major }
-import ./model { Sample, coordinates_of, counting, listed }
+import ./model { Sample, coordinates_of, counting, divisors, listed }
 
 fn reshaped(text: Str, shape: [Int]) -> Text {
   match parse(text).reshape(shape) {
@@ -55,10 +55,6 @@ fn check_reshapes(layout: Layout) {
       }
     }
   }
-}
-
-fn divisors(number: Int) -> List<Int> {
-  counting(number + 1).filter(n => n > 0 and number % n == 0)
 }
 
 // The first step along each axis decides its stride, so there's only one choice to try.

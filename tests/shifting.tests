@@ -1,7 +1,7 @@
 import layouts { CopyBox, Layout, Problem, parse, row_major }
 import random
 import ./boxes { Paste, blocks, draw_shift, draw_unnested_shift }
-import ./model { Sample, coordinates_of, counting }
+import ./model { Sample, coordinates_of, counting, outcome }
 
 const grid = "(4,6):(6,1)"
 const alphabet = "abcdefghijklmnopqrstuvwx"
@@ -111,16 +111,11 @@ test "it answers as the box copy does with one layout on both sides" (sample: Sa
 
       before = counting(max(layout.storage_size - rng.below(5) / 4, 0))
       var storage = copy before, wanted = copy before
-      expect refusal(() => layout.copy_box_within(box, edit storage))
-        == refusal(() => layout.copy_box_to(layout, box, before, edit wanted))
+      expect outcome(() => layout.copy_box_within(box, edit storage))
+        == outcome(() => layout.copy_box_to(layout, box, before, edit wanted))
       expect storage == wanted
     }
   }
-}
-
-fn refusal(call: fn() fails Problem) -> Problem? {
-  call() catch problem { return problem }
-  none
 }
 
 // A number for each axis, up to about half of its size. Now and then one is wild, or missing.

@@ -1,7 +1,7 @@
 // A refusal never depends on how the outer layout is spelled, and nor does an answer.
 import layouts { Layout, Problem, nest, parse, row_major }
 import random
-import ./model { Sample, draw, draw_divisor, draw_tile, listed, respelled }
+import ./model { Sample, draw, draw_divisor, draw_tile, listed, outcome, respelled }
 
 test "an inner leaf may run across outer leaves that merge" {
   expect parse("(2,3):(3,1)").compose(parse("4:1")) == parse("4:1")
@@ -74,13 +74,6 @@ test "axes that merge to the same one are tiled alike" (seed: u32) {
   }
 
   expect accepted > 20
-}
-
-type Outcome = answer(Layout) | refusal(Problem)
-
-fn outcome(call: fn() -> Layout fails Problem) -> Outcome {
-  layout = call() catch problem { return :refusal(problem) }
-  :answer(layout)
 }
 
 // A merged layout, and another that merges to it.

@@ -1,5 +1,5 @@
 import layouts { Layout, parse, row_major }
-import ./model { Sample, coordinates_of, counting, is_strided, listed, places_by_search }
+import ./model { Sample, coordinates_of, counting, has_composition, listed, places_by_search }
 
 test "a matrix is cut into tiles" {
   tiles = row_major([4, 6]).tiled([2, 3])
@@ -128,12 +128,7 @@ test "with one gap in the block, a pattern is only refused if no layout would do
       continue
     }
 
-    wanted = listed(pattern).map(slot => slots[slot])
-    down = listed(pattern.axis(0)).map(slot => slots[slot])
-    across = listed(pattern.axis(1)).map(slot => slots[slot])
-    sums = down.flat_map(first => across.map(place => first + place - wanted[0]))
-    expect interleaves(block, pattern)
-      == (sums == wanted and is_strided(down) and is_strided(across))
+    expect interleaves(block, pattern) == has_composition(slots, pattern)
   }
 }
 

@@ -1,5 +1,5 @@
 import layouts { Layout, parse, row_major }
-import ./model { Sample, coordinates_of, is_strided, listed, pick_range }
+import ./model { Sample, coordinates_of, listed, pick_range }
 
 test "views of a matrix" {
   matrix = row_major([4, 6])
