@@ -1,7 +1,7 @@
 // Boxes to copy, and their moves as a loop over the coordinates would find them.
 import layouts { CopyBox, Layout, Move, nest, row_major }
 import random
-import ./model { coordinates_of, counting, listed }
+import ./model { coordinates_of, counting, draw_small, listed }
 
 pub const blocks = "((2,2),(2,2)):((8,2),(4,1))"
 
@@ -39,38 +39,41 @@ fn listed_box(layout: Layout, corner: [Int], shape: [Int]) -> List<Int> {
   })
 }
 
+// A copy picks its own order only where no axis is nested, so the tests draw those layouts apart.
+pub type Nesting = mixed | unnested
+
 // A box that lies inside two layouts, of which the destination is safe to write to.
-pub fn draw_paste(edit rng: random.Rng) -> Paste {
-  rank = rng.below(4)
-  source = draw_source(rank, edit rng)
-  destination = draw_destination(rank, edit rng)
-  draw_box(source, destination, edit rng)
+pub fn draw_paste(nesting: Nesting, edit rng: random.Rng) -> Paste {
+  (source, destination) = match nesting {
+    :mixed => draw_mixed_pair(edit rng)
+    :unnested => draw_unnested_pair(edit rng)
+  }
+
+  Paste { source, destination, box: draw_box(source, destination, edit rng) }
 }
 
 // A box that goes to another place in one layout. The two places often overlap.
-pub fn draw_shift(edit rng: random.Rng) -> Paste {
-  layout = draw_destination(rng.below(4), edit rng)
-  draw_box(layout, layout, edit rng)
-}
-
-// A paste in which no axis is nested. The box may be thin along any of them.
-pub fn draw_unnested_paste(edit rng: random.Rng) -> Paste {
-  destination = draw_destination(rng.below(3), edit rng).flattened()
-  source = if rng.below(2) == 0 {
-    destination
-  } else {
-    model.draw(edit rng, destination.rank(), 4, 5)
+pub fn draw_shift(nesting: Nesting, edit rng: random.Rng) -> Paste {
+  layout = match nesting {
+    :mixed => draw_destination(rng.below(4), edit rng)
+    :unnested => draw_destination(rng.below(3), edit rng).flattened()
   }
 
-  draw_box(source, destination, edit rng)
+  Paste { source: layout, destination: layout, box: draw_box(layout, layout, edit rng) }
 }
 
-pub fn draw_unnested_shift(edit rng: random.Rng) -> Paste {
-  layout = draw_destination(rng.below(3), edit rng).flattened()
-  draw_box(layout, layout, edit rng)
+fn draw_mixed_pair(edit rng: random.Rng) -> (Layout, Layout) {
+  rank = rng.below(4)
+  (draw_source(rank, edit rng), draw_destination(rank, edit rng))
 }
 
-fn draw_box(source: Layout, destination: Layout, edit rng: random.Rng) -> Paste {
+fn draw_unnested_pair(edit rng: random.Rng) -> (Layout, Layout) {
+  destination = draw_destination(rng.below(3), edit rng).flattened()
+  if rng.below(2) == 0 { return (destination, destination) }
+  (draw_small(edit rng, destination.rank(), 4, 5), destination)
+}
+
+fn draw_box(source: Layout, destination: Layout, edit rng: random.Rng) -> CopyBox {
   var box = CopyBox { from: [], to: [], shape: [] }
   for axis in 0..source.rank() {
     (a, b) = (source.shape()[axis], destination.shape()[axis])
@@ -81,13 +84,13 @@ fn draw_box(source: Layout, destination: Layout, edit rng: random.Rng) -> Paste 
     box.shape.push(size)
   }
 
-  Paste { source, destination, box }
+  box
 }
 
 // Small strides make elements touch where their leaves don't merge.
 fn draw_source(rank: Int, edit rng: random.Rng) -> Layout {
   if rng.below(2) == 0 { return draw_destination(rank, edit rng) }
-  nest(List.filled_by(rank, _ => model.draw(edit rng, rng.below(4), 3, 4)))
+  nest(List.filled_by(rank, _ => draw_small(edit rng, rng.below(4), 3, 4)))
 }
 
 // Most leaves are packed in order, and a few are swapped, padded or flipped.

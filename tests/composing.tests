@@ -1,6 +1,6 @@
 import layouts { Layout, Leaf, Problem, nest, parse, row_major }
 import random
-import ./model { Sample, coordinates_of, counting, draw, has_composition, listed, pick_range }
+import ./model { Sample, coordinates_of, counting, draw_small, has_composition, listed, pick_range }
 
 fn composed(outer: Str, inner: Str) -> Text { "{parse(outer).compose(parse(inner))}" }
 
@@ -39,8 +39,8 @@ test "a composition gives what its parts give in turn" (a: Sample, b: Sample) {
 test "so do compositions that are picked to stay in range" (seed: u32) {
   var rng = random.new(seed), accepted = 0
   for _ in 0..300 {
-    outer = draw(edit rng, 1 + rng.below(4), 6, 30)
-    inner = draw(edit rng, 1 + rng.below(3), 4, 1 + outer.size / 4)
+    outer = draw_small(edit rng, 1 + rng.below(4), 6, 30)
+    inner = draw_small(edit rng, 1 + rng.below(3), 4, 1 + outer.size / 4)
     if composes(outer, inner) { accepted += 1 }
   }
 
@@ -63,8 +63,8 @@ test "with two outer leaves and no nested inner axis, it's only refused if no la
 test "inner layouts with one shape and the same offsets are refused alike" (seed: u32) {
   var rng = random.new(seed), accepted = 0
   for _ in 0..100 {
-    outer = draw(edit rng, 2 + rng.below(3), 6, 30)
-    inner = draw(edit rng, 1 + rng.below(2), 12, 2)
+    outer = draw_small(edit rng, 2 + rng.below(3), 6, 30)
+    inner = draw_small(edit rng, 1 + rng.below(2), 12, 2)
     nested = nest(counting(inner.rank()).map(axis => split(inner.leaves[axis], edit rng)))
     same = nested.starting_at(inner.start)
     expect same.shape() == inner.shape() and listed(same) == listed(inner)

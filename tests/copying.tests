@@ -1,6 +1,6 @@
 import layouts { CopyBox, Problem, parse, row_major }
 import random
-import ./boxes { blocks, draw_paste, draw_unnested_paste }
+import ./boxes { Nesting, blocks, draw_paste }
 import ./model { counting }
 
 fn dots(count: Int) -> List<u8> { List.filled(count, u8('.')) }
@@ -68,14 +68,16 @@ test "a crop of blocks may not be safe to write to, but a box in the whole pictu
 
 test "a copy fills the destination's box, and changes no other item" (seed: u32) {
   var rng = random.new(seed)
-  for round in 0..40 {
-    paste = if round < 20 { draw_paste(edit rng) } else { draw_unnested_paste(edit rng) }
-    storage = counting(paste.source.storage_size + rng.below(2))
-    var into = counting(paste.destination.storage_size + rng.below(2)).map(at => -1 - at)
-    var wanted = copy into
-    for (from, to) in paste.pairs() { wanted[to] = storage[from] }
-    paste.source.copy_box_to(paste.destination, paste.box, storage, edit into)
-    expect into == wanted
+  for nesting in Nesting.all {
+    for _ in 0..20 {
+      paste = draw_paste(nesting, edit rng)
+      storage = counting(paste.source.storage_size + rng.below(2))
+      var into = counting(paste.destination.storage_size + rng.below(2)).map(at => -1 - at)
+      var wanted = copy into
+      for (from, to) in paste.pairs() { wanted[to] = storage[from] }
+      paste.source.copy_box_to(paste.destination, paste.box, storage, edit into)
+      expect into == wanted
+    }
   }
 }
 

@@ -7,7 +7,7 @@ const numbers = [0, 1, 1, 2, 2, 3, 4, 6, 1 << 30, 1 << 31, 3 << 30, 1 << 32, 1 <
 test "huge layouts give exact answers or are refused" (seed: u32) {
   var rng = random.new(seed), accepted = 0
   for _ in 0..200 {
-    (a, b) = (draw(edit rng), draw(edit rng))
+    (a, b) = (draw_huge(edit rng), draw_huge(edit rng))
     if check_composition(a, b, edit rng) { accepted += 1 }
     for view in views(a, b, edit rng) { check_alone(view, edit rng) }
   }
@@ -18,7 +18,7 @@ test "huge layouts give exact answers or are refused" (seed: u32) {
 test "the first moves of a huge box are exact, and as long as they can be" (seed: u32) {
   var rng = random.new(seed), accepted = 0
   for _ in 0..200 {
-    (a, b) = (draw(edit rng), draw(edit rng))
+    (a, b) = (draw_huge(edit rng), draw_huge(edit rng))
     if not b.is_safe_to_write() { continue }
     check_moves(if a.rank() == b.rank() { a } else { b }, b, edit rng)
     accepted += 1
@@ -119,7 +119,7 @@ fn some_indexes(layout: Layout, edit rng: random.Rng) -> List<Int> {
   if layout.size == 0 { [] } else { [0, layout.size - 1, rng.below(layout.size)] }
 }
 
-fn draw(edit rng: random.Rng) -> Layout {
+fn draw_huge(edit rng: random.Rng) -> Layout {
   loop {
     rank = rng.below(4)
     sizes = List.filled_by(rank, _ => number(edit rng))

@@ -135,7 +135,8 @@ pub fn places_by_search(tile: Layout, total: Int) -> List<Int>? {
   places
 }
 
-pub fn draw(edit rng: random.Rng, rank: Int, max_size: Int, max_stride: Int) -> Layout {
+// A layout with no nested axis, which is never empty.
+pub fn draw_small(edit rng: random.Rng, rank: Int, max_size: Int, max_stride: Int) -> Layout {
   var sizes = List<Int>(), strides = List<Int>(), start = rng.below(2)
   for at in 0..rank {
     sizes.push(1 + rng.below(max_size))

@@ -75,7 +75,7 @@ test "a frame's moves into blocks go on across the end of a row" {
 test "moves have every element of the box once, and none could be longer" (seed: u32) {
   var rng = random.new(seed)
   for _ in 0..20 {
-    paste = draw_paste(edit rng)
+    paste = draw_paste(:mixed, edit rng)
     expect paste.source.box_moves_to(paste.destination, paste.box).list() == paste.wanted_moves()
     expect Set.of(paste.pairs().map(pair => pair.1)).size == paste.pairs().size
   }

@@ -1,7 +1,7 @@
 // A composition keeps the inner layout's nesting wherever it can.
 import layouts { Layout, Problem, nest, parse }
 import random
-import ./model { Sample, counting, draw, draw_tile, fewest_leaves, listed, respelled }
+import ./model { Sample, counting, draw_small, draw_tile, fewest_leaves, listed, respelled }
 
 test "inner leaves that could merge are left apart" {
   expect parse("24:1").divided(parse("(2,3):(3,1)")) == parse("(4,(2,3)):(6,(3,1))")
@@ -56,9 +56,11 @@ test "inner leaves are kept, or else split, or else merged" (seed: u32) {
 test "after two outer leaves, it's never refused if splitting will do, merged or not" (seed: u32) {
   var rng = random.new(seed), accepted = 0
   for _ in 0..300 {
-    outer = respelled(draw(edit rng, 2, 8, 4), edit rng)
-    axes =
-      List.filled_by(1 + rng.below(2), _ => draw(edit rng, 1 + rng.below(2), 4, 1 + outer.size / 6))
+    outer = respelled(draw_small(edit rng, 2, 8, 4), edit rng)
+    axes = List.filled_by(
+      1 + rng.below(2),
+      _ => draw_small(edit rng, 1 + rng.below(2), 4, 1 + outer.size / 6),
+    )
     inner = nest(axes.map(axis => respelled(axis, edit rng)))
     if inner.storage_size > outer.size { continue }
 
@@ -152,7 +154,7 @@ fn written(numbers: [Int]) -> Text {
 // No carries can cancel by coincidence, since there are at most two leaves, or else the strides are
 // far apart.
 fn draw_outer(edit rng: random.Rng) -> Layout {
-  if rng.below(2) == 0 { return draw(edit rng, 1 + rng.below(2), 12, 30) }
+  if rng.below(2) == 0 { return draw_small(edit rng, 1 + rng.below(2), 12, 30) }
 
   var strides: List<Int> = [1, 100, 10_000, -1_000_000]
   rng.shuffle(edit strides)
@@ -165,7 +167,7 @@ fn draw_inner(total: Int, edit rng: random.Rng) -> Layout {
   plain = if rng.below(2) == 0 {
     draw_tile(total, edit rng)
   } else {
-    draw(edit rng, 1 + rng.below(3), 6, 1 + total / 8)
+    draw_small(edit rng, 1 + rng.below(3), 6, 1 + total / 8)
   }
 
   nest(counting(plain.rank()).map(axis => respelled(plain.axis(axis), edit rng)))

@@ -1,6 +1,6 @@
 import layouts { CopyBox, Layout, Problem, parse, row_major }
 import random
-import ./boxes { Paste, blocks, draw_shift, draw_unnested_shift }
+import ./boxes { Nesting, Paste, blocks, draw_shift }
 import ./model { Sample, coordinates_of, counting, outcome }
 
 const grid = "(4,6):(6,1)"
@@ -79,9 +79,11 @@ fn check_shift(shift: Paste, storage_size: Int) {
 
 test "each element gets what its source held beforehand, and no other item changes" (seed: u32) {
   var rng = random.new(seed)
-  for round in 0..40 {
-    shift = if round < 20 { draw_shift(edit rng) } else { draw_unnested_shift(edit rng) }
-    check_shift(shift, shift.source.storage_size + rng.below(2))
+  for nesting in Nesting.all {
+    for _ in 0..20 {
+      shift = draw_shift(nesting, edit rng)
+      check_shift(shift, shift.source.storage_size + rng.below(2))
+    }
   }
 }
 

@@ -1,7 +1,7 @@
 // A refusal never depends on how the outer layout is spelled, and nor does an answer.
 import layouts { Layout, Problem, nest, parse, row_major }
 import random
-import ./model { Sample, draw, draw_divisor, draw_tile, listed, outcome, respelled }
+import ./model { Sample, draw_divisor, draw_small, draw_tile, listed, outcome, respelled }
 
 test "an inner leaf may run across outer leaves that merge" {
   expect parse("(2,3):(3,1)").compose(parse("4:1")) == parse("4:1")
@@ -23,7 +23,7 @@ test "outer layouts that merge to the same one compose alike" (seed: u32) {
   var rng = random.new(seed), accepted = 0
   for _ in 0..200 {
     (outer, same) = draw_spellings(edit rng)
-    inner = draw(edit rng, 1 + rng.below(2), 6, 1 + outer.size / 8)
+    inner = draw_small(edit rng, 1 + rng.below(2), 6, 1 + outer.size / 8)
     wanted = outcome(() => outer.compose(inner))
     expect outcome(() => same.compose(inner)) == wanted
     if wanted is :answer(_) { accepted += 1 }
@@ -78,7 +78,7 @@ test "axes that merge to the same one are tiled alike" (seed: u32) {
 
 // A merged layout, and another that merges to it.
 fn draw_spellings(edit rng: random.Rng) -> (Layout, Layout) {
-  merged = draw(edit rng, 1 + rng.below(3), 12, 30).merged()
+  merged = draw_small(edit rng, 1 + rng.below(3), 12, 30).merged()
   same = respelled(merged, edit rng)
   expect listed(same) == listed(merged)
   (merged, same)

@@ -11,7 +11,7 @@ fn main() -> u8 {
   var rng = random.new(26), failures = 0
   for _ in 0..60 {
     layout = draw_layout(edit rng)
-    box = draw_box(layout.shape(), edit rng)
+    box = draw_centered_box(layout.shape(), edit rng)
     is_quick = is_at_most(3.0, "A move of {box} in {layout}", () => {
       time_for_one(layout.box_moves_to(layout, box)) / time_for_one(plain.moves_to(plain))
     })
@@ -50,7 +50,7 @@ fn draw_layout(edit rng: random.Rng) -> Layout {
 
 // After the first axis, a box may be thin. It then lies across the middle, where a step carries
 // through every leaf.
-fn draw_box(sizes: [Int], edit rng: random.Rng) -> CopyBox {
+fn draw_centered_box(sizes: [Int], edit rng: random.Rng) -> CopyBox {
   var corner = List<Int>(), shape = List<Int>()
   for axis, size in sizes {
     width = if axis == 0 { size } else { min(size, [1, 2, 3, size][rng.below(4)]) }
