@@ -1,5 +1,5 @@
 #!/bin/sh
-# Runs each program in timed/. They compare times, so they're optimized, and run one at a time.
+# Runs each program in timed/. They measure times, so they're optimized, and run one at a time.
 set -eu
 scratch=$(mktemp -d)
 trap 'rm -rf "$scratch"' EXIT

@@ -2,21 +2,20 @@
 import layouts { CopyBox, Layout, Move, nest, row_major }
 import random
 import ./model { coordinates_of, counting, draw_small, listed }
+import ./paste { Paste }
 
 pub const blocks = "((2,2),(2,2)):((8,2),(4,1))"
 
-pub data Paste { source: Layout, destination: Layout, box: CopyBox }
-
 // Each element's offset in the source and in the destination, last axis fastest.
-pub fn Paste.pairs(self) -> List<(Int, Int)> {
-  from = listed_box(@source, @box.from, @box.shape)
-  to = listed_box(@destination, @box.to, @box.shape)
+pub fn offset_pairs(paste: Paste) -> List<(Int, Int)> {
+  from = listed_box(paste.source, paste.box.from, paste.box.shape)
+  to = listed_box(paste.destination, paste.box.to, paste.box.shape)
   counting(from.size).map(index => (from[index], to[index]))
 }
 
-pub fn Paste.wanted_moves(self) -> List<Move> {
+pub fn wanted_moves(paste: Paste) -> List<Move> {
   var moves = List<Move>()
-  for (from, to) in @pairs() {
+  for (from, to) in offset_pairs(paste) {
     if edit moves.last() is some(move)
         and move.from + move.size == from
         and move.to + move.size == to {

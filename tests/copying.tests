@@ -1,6 +1,6 @@
 import layouts { CopyBox, Problem, parse, row_major }
 import random
-import ./boxes { Nesting, blocks, draw_paste }
+import ./boxes { Nesting, blocks, draw_paste, offset_pairs }
 import ./model { counting }
 
 fn dots(count: Int) -> List<u8> { List.filled(count, u8('.')) }
@@ -74,7 +74,7 @@ test "a copy fills the destination's box, and changes no other item" (seed: u32)
       storage = counting(paste.source.storage_size + rng.below(2))
       var into = counting(paste.destination.storage_size + rng.below(2)).map(at => -1 - at)
       var wanted = copy into
-      for (from, to) in paste.pairs() { wanted[to] = storage[from] }
+      for (from, to) in offset_pairs(paste) { wanted[to] = storage[from] }
       paste.source.copy_box_to(paste.destination, paste.box, storage, edit into)
       expect into == wanted
     }

@@ -1,7 +1,8 @@
 import layouts { CopyBox, Layout, Move, Moves, nest, parse, row_major }
 import random
-import ./boxes { Paste, blocks, draw_paste }
+import ./boxes { blocks, draw_paste, offset_pairs, wanted_moves }
 import ./model { Sample, respelled }
+import ./paste { Paste }
 
 fn moves(source: Str, from: [Int], destination: Str, to: [Int], shape: [Int]) -> Moves {
   parse(source).box_moves_to(parse(destination), CopyBox { from, to, shape })
@@ -56,7 +57,7 @@ test "a whole copy goes by coordinates, however each side is nested" (sample: Sa
   destination = nest(List.filled_by(shape.size, axis => respelled(packed.axis(axis), edit rng)))
   origin = List.filled(shape.size, 0)
   paste = Paste { source, destination, box: CopyBox { from: origin, to: origin, shape } }
-  expect source.moves_to(destination).list() == paste.wanted_moves()
+  expect source.moves_to(destination).list() == wanted_moves(paste)
 }
 
 test "a box may begin and end inside a block" {
@@ -76,8 +77,8 @@ test "moves have every element of the box once, and none could be longer" (seed:
   var rng = random.new(seed)
   for _ in 0..20 {
     paste = draw_paste(:mixed, edit rng)
-    expect paste.source.box_moves_to(paste.destination, paste.box).list() == paste.wanted_moves()
-    expect Set.of(paste.pairs().map(pair => pair.1)).size == paste.pairs().size
+    expect paste.source.box_moves_to(paste.destination, paste.box).list() == wanted_moves(paste)
+    expect Set.of(offset_pairs(paste).map(pair => pair.1)).size == offset_pairs(paste).size
   }
 }
 
@@ -181,6 +182,6 @@ test "a thin box may lie anywhere in an axis with many leaves" (seed: u32) {
     corners = List.filled_by(2, _ => rng.below(across.size - width + 1))
     box = CopyBox { from: [0, corners[0]], to: [1, corners[1]], shape: [2, width] }
     paste = Paste { source: layout, destination: layout, box }
-    expect layout.box_moves_to(layout, box).list() == paste.wanted_moves()
+    expect layout.box_moves_to(layout, box).list() == wanted_moves(paste)
   }
 }

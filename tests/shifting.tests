@@ -1,7 +1,8 @@
 import layouts { CopyBox, Layout, Problem, parse, row_major }
 import random
-import ./boxes { Nesting, Paste, blocks, draw_shift }
+import ./boxes { Nesting, blocks, draw_shift, offset_pairs }
 import ./model { Sample, coordinates_of, counting, outcome }
+import ./paste { Paste }
 
 const grid = "(4,6):(6,1)"
 const alphabet = "abcdefghijklmnopqrstuvwx"
@@ -72,7 +73,7 @@ test "nor is one in a flipped layout with gaps, or with three axes" {
 fn check_shift(shift: Paste, storage_size: Int) {
   before = counting(storage_size)
   var storage = copy before, wanted = copy before
-  for (from, to) in shift.pairs() { wanted[to] = before[from] }
+  for (from, to) in offset_pairs(shift) { wanted[to] = before[from] }
   shift.source.copy_box_within(shift.box, edit storage)
   expect storage == wanted
 }

@@ -2,6 +2,7 @@
 // about as quick. This draws the layouts, the box, the order and the flips.
 import layouts { CopyBox, Layout, row_major }
 import random
+import /tests/paste { Paste }
 import ./racing { Copying, is_at_most, time_of }
 
 const shapes: List<List<Int>> = [
@@ -13,19 +14,17 @@ const shapes: List<List<Int>> = [
   [7, 8, 9, 10, 11, 12],
 ]
 
-data Job { source: Layout, destination: Layout, box: CopyBox }
-
 fn main() -> u8 {
   storage = List.filled_by(1 << 22, offset => offset)
   var into = List.filled(storage.size, -1), rng = random.new(26), failures = 0
   for shape in shapes {
     for _ in 0..8 {
-      plain = draw_job(shape, edit rng)
+      plain = draw_plain_paste(shape, edit rng)
       turned = draw_turn(plain, edit rng)
       for way in Copying.all {
         is_quick = is_at_most(2.0, "The copy {way} of {turned}, or else {plain},", () => {
-          a = time_of(way, plain.source, plain.destination, plain.box, storage, edit into)
-          b = time_of(way, turned.source, turned.destination, turned.box, storage, edit into)
+          a = time_of(way, plain, storage, edit into)
+          b = time_of(way, turned, storage, edit into)
           max(a / b, b / a)
         })
 
@@ -38,7 +37,7 @@ fn main() -> u8 {
 }
 
 // The destination is row-major. The source may be too, or be padded, transposed or repeat a row.
-fn draw_job(shape: [Int], edit rng: random.Rng) -> Job {
+fn draw_plain_paste(shape: [Int], edit rng: random.Rng) -> Paste {
   destination = row_major(shape)
   var strides = destination.leaves.map(leaf => leaf.stride)
   match rng.below(5) {
@@ -56,26 +55,30 @@ fn draw_job(shape: [Int], edit rng: random.Rng) -> Job {
     box.shape.push(size - spare)
   }
 
-  Job { source: Layout(shape, strides), destination, box }
+  Paste { source: Layout(shape, strides), destination, box }
 }
 
-fn draw_turn(take job: Job, edit rng: random.Rng) -> Job {
-  sizes = job.source.shape()
+fn draw_turn(take paste: Paste, edit rng: random.Rng) -> Paste {
+  sizes = paste.source.shape()
   for axis, size in sizes {
     if rng.below(2) == 0 { continue }
-    job.source = job.source.flipped(axis)
-    job.destination = job.destination.flipped(axis)
-    job.box.from[axis] = size - job.box.shape[axis] - job.box.from[axis]
-    job.box.to[axis] = size - job.box.shape[axis] - job.box.to[axis]
+    paste.source = paste.source.flipped(axis)
+    paste.destination = paste.destination.flipped(axis)
+    paste.box.from[axis] = size - paste.box.shape[axis] - paste.box.from[axis]
+    paste.box.to[axis] = size - paste.box.shape[axis] - paste.box.to[axis]
   }
 
   var order = List.filled_by(sizes.size, axis => axis)
   rng.shuffle(edit order)
   box = CopyBox {
-    from: order.map(axis => job.box.from[axis]),
-    to: order.map(axis => job.box.to[axis]),
-    shape: order.map(axis => job.box.shape[axis]),
+    from: order.map(axis => paste.box.from[axis]),
+    to: order.map(axis => paste.box.to[axis]),
+    shape: order.map(axis => paste.box.shape[axis]),
   }
 
-  Job { source: job.source.permuted(order), destination: job.destination.permuted(order), box }
+  Paste {
+    source: paste.source.permuted(order),
+    destination: paste.destination.permuted(order),
+    box,
+  }
 }

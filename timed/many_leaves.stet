@@ -1,6 +1,6 @@
 // Times whole copies of layouts with many leaves or axes, against gathering the same items.
 import layouts { Layout, row_major }
-import ./racing { is_at_most, seconds, z_order }
+import ./racing { is_at_most, seconds }
 
 fn main() -> u8 {
   var order = List.filled_by(26, axis => axis)
@@ -21,4 +21,11 @@ fn keeps_up(layout: Layout) -> Bool {
   })
 
   is_quick and copied == gathered and back == storage
+}
+
+// A square picture in Z-order, each of whose axes has this many leaves of size 2.
+fn z_order(levels: Int) -> Layout {
+  var picture = row_major([2, 2])
+  for _ in 1..levels { picture = picture.blocked(row_major([2, 2])) }
+  picture
 }

@@ -1,5 +1,6 @@
 // Comparing the times of two jobs, on a machine that may be busy.
-import layouts { CopyBox, Layout, Problem, row_major }
+import layouts { Problem }
+import /tests/paste { Paste }
 
 const rounds = 5
 
@@ -25,24 +26,10 @@ pub fn seconds(job: fn() fails Problem) -> F64 {
 }
 
 // A whole copy has no use for the box, nor has one within the destination for the source.
-pub fn time_of(
-  way: Copying,
-  source: Layout,
-  destination: Layout,
-  box: CopyBox,
-  storage: [Int],
-  edit into: [Int],
-) -> F64 {
+pub fn time_of(way: Copying, paste: Paste, storage: [Int], edit into: [Int]) -> F64 {
   seconds(() => match way {
-    :whole => source.copy_to(destination, storage, edit into)
-    :boxed => source.copy_box_to(destination, box, storage, edit into)
-    :within => destination.copy_box_within(box, edit into)
+    :whole => paste.source.copy_to(paste.destination, storage, edit into)
+    :boxed => paste.source.copy_box_to(paste.destination, paste.box, storage, edit into)
+    :within => paste.destination.copy_box_within(paste.box, edit into)
   })
-}
-
-// A square picture in Z-order, each of whose axes has this many leaves of size 2.
-pub fn z_order(levels: Int) -> Layout {
-  var picture = row_major([2, 2])
-  for _ in 1..levels { picture = picture.blocked(row_major([2, 2])) }
-  picture
 }

@@ -1,5 +1,6 @@
 // Times small copies within a large picture. They'd take minutes if each duplicated the storage.
 import layouts { CopyBox, row_major }
+import ./racing { seconds }
 
 fn main() -> u8 {
   picture = row_major([4320, 7680])
@@ -8,11 +9,12 @@ fn main() -> u8 {
   // The second box overlaps its new place.
   for corner in [100, 1] {
     box = CopyBox { from: [0, 0], to: [corner, corner], shape: [20, 80] }
-    began = Clock.monotonic()
-    for _ in 0..10_000 { picture.copy_box_within(box, edit pixels) }
-    took = Clock.monotonic() - began
-    Console.print("10,000 copies to {box.to} took {took}")
-    if took > 5s { return 1 }
+    took = seconds(() => {
+      for _ in 0..10_000 { picture.copy_box_within(box, edit pixels) }
+    })
+
+    Console.print("10,000 copies to {box.to} took {took.to_fixed(3)} s")
+    if took > 1.0 { return 1 }
   }
 
   // The stamp ends with the patch's last pixel. Shifting it again and again spreads its first.
