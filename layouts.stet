@@ -36,7 +36,7 @@ import scan
 import ./src/chain
 import ./src/filling
 import ./src/flat { agree, elements, has_sizes, travel }
-import ./src/ladder as ladders { Ladder, climbed, counted, height, least_count, most_count }
+import ./src/ladder as ladders { Ladder, climbed, counted, least_count, most_count }
 import ./src/nesting { Mark, Outline, leaf_total }
 import ./src/odometer { Wheel }
 import ./src/problem

@@ -1,5 +1,5 @@
 // Boxes to copy, and their moves as a loop over the coordinates would find them.
-import layouts { CopyBox, Layout, Move, nest, row_major }
+import layouts { CopyBox, Layout, Move, nest }
 import random
 import ./model { coordinates_of, counting, draw_small, listed }
 import ./paste { Paste }

@@ -1,4 +1,4 @@
-import layouts { Layout, Leaf, Problem, nest, parse, row_major }
+import layouts { Layout, Leaf, nest, parse, row_major }
 import random
 import ./model { Sample, coordinates_of, counting, draw_small, has_composition, listed, pick_range }
 

@@ -1,4 +1,4 @@
-import layouts { CopyBox, Problem, parse, row_major }
+import layouts { CopyBox, parse, row_major }
 import random
 import ./boxes { Nesting, blocks, draw_paste, offset_pairs }
 import ./model { counting }

@@ -1,4 +1,4 @@
-import layouts { CopyBox, Layout, Problem, parse, row_major }
+import layouts { CopyBox, Layout, parse, row_major }
 import random
 import ./boxes { Nesting, blocks, draw_shift, offset_pairs }
 import ./model { Sample, coordinates_of, counting, outcome }

@@ -1,5 +1,5 @@
 // A refusal never depends on how the outer layout is spelled, and nor does an answer.
-import layouts { Layout, Problem, nest, parse, row_major }
+import layouts { Layout, nest, parse, row_major }
 import random
 import ./model { Sample, draw_divisor, draw_small, draw_tile, listed, outcome, respelled }
 

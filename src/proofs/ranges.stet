@@ -3,7 +3,7 @@
 //
 // A leaf of size 0 is taken as one of size 1 throughout, so that any part of an empty layout can
 // still be worked with.
-import ../flat { Count, Leaf, agree, elements, same_sizes, travel }
+import ../flat { Leaf, agree, elements, same_sizes, travel }
 import ./lemmas
 
 // How far a leaf's last element is from its first.
