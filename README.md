@@ -1,51 +1,36 @@
 # layouts
 
-A Stet package for strided layouts: nested sizes and strides that map coordinates to offsets in flat storage. Layouts are values that you can slice, transpose, compose, invert, merge, tile and repeat, without touching any data. A reshape tells you whether it needs a copy, and gives you the longest runs for making one. You can also copy a whole layout, or any box of it, into another, or copy a box to another place in the same storage.
+Pictures, matrices and buffers keep their elements in flat storage. A *layout* says where each element is, by a size and a stride, or step, for each axis. This Stet package makes layouts values that you can slice, transpose, compose, invert, merge, tile and repeat, without touching any data. It also tells you whether a reshape needs a copy, and copies items from one layout to another.
 
-Add it to a project with `stet add PATH/TO/THIS/FOLDER local/layouts`. demo/main.stet is a longer tour.
+Add it to a project with `stet add PATH/TO/THIS/FOLDER local/layouts`. That proves again that nothing in it panics, which takes about a minute the first time. Your first release also proves a few of its claims again.
+
+This program crops a picture, and looks up one pixel of the crop:
 
 ```stet
 import local/layouts
 
 fn main() {
-  image = layouts.row_major([4, 6])
-  crop = image.slice(0, 1, 3).slice(1, 1, 5)  // Rows 1..3, columns 1..5.
-  Console.print("{crop}")                     // (2,4):(6,1)+7
-  Console.print("{crop.at([1, 2])}")          // 15
+  // a b c d
+  // e f g h
+  // i j k l
+  pixels = "abcdefghijkl".bytes
+  picture = layouts.row_major([3, 4])
 
-  // The crop's first two rows and columns, with their axes swapped.
-  corner = crop.compose(layouts.parse("(2,2):(1,4)"))
-  Console.print("{corner}")  // (2,2):(1,6)+7
-
-  match crop.reshape([8]) {
-    :free(view) => Console.print("use {view}")
-    :needs_copy(_, runs) => for run in runs {
-      // 4 from 7 to 0, and then 4 from 13 to 4.
-      Console.print("{run.size} from {run.offset} to {run.index}")
-    }
-  }
-
-  // Paste the crop into a canvas, and then its first two columns at the top right.
-  letters = "abcdefghijklmnopqrstuvwx".bytes
-  canvas = layouts.row_major([3, 6])
-  var dots = List.filled(canvas.storage_size, u8('.'))
-  crop.copy_to(canvas.slice(0, 1, 3).slice(1, 0, 4), letters, edit dots)
-  box = layouts.CopyBox { from: [0, 0], to: [0, 4], shape: [2, 2] }
-  crop.copy_box_to(canvas, box, letters, edit dots)
-  Console.print(dots.utf8_lossy())  // ....hihijknonopq..
-
-  // Copy the crop one place to the right, within the canvas's own storage.
-  nudge = layouts.CopyBox { from: [1, 0], to: [1, 1], shape: [2, 4] }
-  canvas.copy_box_within(nudge, edit dots)
-  Console.print(dots.utf8_lossy())  // ....hihhijkonnopq.
+  crop = picture.slice(0, 1, 3).slice(1, 2, 4)     // Rows 1 and 2, and columns 2 and 3.
+  Console.print("{crop}")                          // (2,2):(4,1)+6
+  Console.print("{crop.at([1, 0])}")               // 10, which is where k is.
+  Console.print(crop.gather(pixels).utf8_lossy())  // ghkl
 }
 ```
 
+demo/main.stet is a longer tour.
+
 ## How to read a layout
-`(2,4):(6,1)+7` has sizes 2 and 4, strides 6 and 1, and starts at offset 7, so the element at `[1, 2]` is at 7 + 1×6 + 2×1. Strides count elements, and may be 0 or negative. An element's *index* is its number when they're counted with the **last axis fastest**.
+`(2,2):(4,1)+6` has sizes 2 and 2, strides 4 and 1, and starts at offset 6, so the element at `[1, 0]` is at 6 + 1×4 + 0×1. Strides count elements, and may be 0 or negative. An element's *index* is its number when they're counted with the **last axis fastest**, as in C and NumPy.
 
 An axis may be nested. `(2,(3,4)):(100,(1,3))` has the shape `[2, 12]`, and its second coordinate is an index into `(3,4):(1,3)`. An axis with nothing inside it is a *leaf*.
 
+## The calls
 | To | Call |
 |-|-|
 | Make one | `row_major(sizes)`, `column_major(sizes)`, `Layout(sizes, strides, start)`, `parse(text)`, `nest(layouts)` |
@@ -62,22 +47,66 @@ An axis may be nested. `(2,(3,4)):(100,(1,3))` has the shape `[2, 12]`, and its 
 | Get that copy's moves, with no storage | `moves_to(destination)`, `box_moves_to(destination, box)` |
 | Copy within one storage | `copy_box_within(box, edit storage)` |
 
-A call that's refused fails with a `Problem`, which prints its reason. Only `gather`, a copy and a loop over runs or moves take longer for more elements. `gather` makes room for `size` items however small the storage is, so check the size of a layout that comes from outside.
+A call that's refused fails with a `Problem`, which prints its reason. NOTES.md has the rules for odd cases, such as empty layouts.
 
-## When a composition is refused
+Only `gather`, a copy and a loop over runs or moves take longer for more elements. **`gather` makes room for `size` items however small the storage is,** so check the size of a layout that comes from outside.
+
+## Composing and reshaping
+A composition uses the offsets of an inner layout as indexes into an outer one. A reshape is either a view of the same storage, or gives you the longest runs for making a copy.
+
+```stet
+import local/layouts
+
+fn main() {
+  crop = layouts.parse("(2,2):(4,1)+6")  // Its offsets are 6, 7, 10 and 11.
+
+  diagonal = crop.compose(layouts.parse("2:3"))  // The crop's indexes 0 and 3.
+  Console.print("{diagonal}")                    // 2:5+6
+
+  match crop.reshape([4]) {
+    :free(view) => Console.print("use {view}")
+    :needs_copy(_, runs) => for run in runs {
+      // 2 from 6 to 0, and then 2 from 10 to 2.
+      Console.print("{run.size} from {run.offset} to {run.index}")
+    }
+  }
+}
+```
+
 If the outer layout merges to at most two leaves, a composition is never refused when keeping or splitting the inner leaves will do, as they are or merged within every axis. **Any other composition or division may be refused, even if it has an answer.** `(4,4):(1,4)` composed with `((2,3)):((3,6))` is, though by coincidence it equals `((3,2)):((3,9))`. A slice or a tile of a nested axis is a composition too.
 
 ## Copying between layouts
-A whole copy takes two layouts of one shape, however each is nested. A `CopyBox` has a corner in the source (`from`), one in the destination (`to`) and a `shape`. It has to lie inside both layouts, and may begin and end anywhere in a nested axis. Each storage has to be as long as its layout asks for, even if the box is small.
+`copy_to` copies a whole layout into another of the same shape, however each is nested. Equally many elements aren't enough. `copy_box_to` copies just a `CopyBox`, which has a corner in the source (`from`), one in the destination (`to`) and a `shape`.
 
-A `Move` is `size` items, from the offset `from` to the offset `to`. Moves come one at a time, last axis fastest, and each is as long as it can be. Their time goes by the number of moves, however many elements, leaves or axes there are.
+```stet
+import local/layouts
 
-Where no axis is nested, a copy doesn't go by those moves, but in the order of the destination's storage. So it's about as quick between column-major or mirrored layouts as between row-major ones. Reordering or flipping the axes of both layouts alike makes little difference to any of the three copies.
+fn main() {
+  patch = layouts.row_major([2, 2])
+  canvas = layouts.row_major([2, 4])
+  var pixels = List.filled(canvas.storage_size, u8('.'))
 
-Any layout may be a source, so a stride of 0 repeats a row or fills a box. A destination has to be *safe to write to*, even for an empty box: it's empty, or each stride steps past all that the smaller ones reach, ignoring signs and leaves of size 1. **That turns away a few layouts whose strides cross without overlapping,** such as `(3,2):(2,3)`, and some slices of nested axes.
+  box = layouts.CopyBox { from: [0, 0], to: [0, 1], shape: [2, 2] }
+  patch.copy_box_to(canvas, box, "abcd".bytes, edit pixels)
+
+  // .ab.
+  // .cd.
+  for row in pixels.chunks(4) { Console.print(row.utf8_lossy()) }
+}
+```
+
+A box has to lie inside both layouts, and may begin and end anywhere in a nested axis. Each storage has to be as long as its layout asks for, even if the box is small.
+
+Where no axis is nested, a copy goes in the order of the destination's storage. So it's about as quick between column-major or mirrored layouts as between row-major ones. Reordering or flipping the axes of both layouts alike makes little difference to any copy, even within one storage.
+
+To carry out a copy yourself, ask for its moves. A `Move` is `size` items, from the offset `from` to the offset `to`. Moves come one at a time, always with the last axis fastest, and each is as long as it can be. Their time goes by the number of moves, however many elements, leaves or axes there are.
+
+### Which layouts can be written to
+Any layout may be a source, so a stride of 0 repeats a row or fills a box. A destination has to be *safe to write to*, even for an empty box: it's empty, or each stride steps past all that the smaller ones reach, ignoring signs and leaves of size 1. **That turns away a few layouts whose strides cross without overlapping,** such as `(3,2):(2,3)`, and some slices of nested axes. `index_of` refuses just the same layouts.
 
 A plain crop of a blocked picture can be one of those. `((4,16),(4,16)):((1024,16),(256,1))` is 64 by 64, in blocks of 16 by 16. Its rows 8..40 can be sliced, but not then copied into, though none of their elements overlap. **Copy a box into the whole picture instead,** as with `CopyBox { from: [0, 0], to: [8, 0], shape: [32, 64] }`.
 
+### Two frames in one list
 **Picking both storages from one list by computed indexes duplicates the source on every call,** with no warning. Given `frames[i % 2]` and `edit frames[1 - i % 2]`, Stet can't tell that they differ, so it copies the whole frame before the package is called. Use `edit_two`, which copies nothing:
 
 ```stet
@@ -93,7 +122,22 @@ fn alternate(screen: layouts.Layout, box: layouts.CopyBox, edit frames: [List<In
 Fixed indexes are quick too, so you can also copy from `frames[0]` to `edit frames[1]`, and then call `frames.swap(0, 1)`.
 
 ## Copying within one storage
-`copy_box_within` copies a box to another place in the same layout and storage, as when you stamp a tile or scroll. It accepts just what `copy_box_to` would with that layout and storage on both sides, but duplicates neither the storage nor the box. Its time goes by the box, and its memory grows with neither.
+`copy_box_within` copies a box to another place in the same layout and storage, as when you stamp a tile or scroll.
+
+```stet
+import local/layouts
+
+fn main() {
+  line = layouts.row_major([5])
+  var letters = copy "abc..".bytes
+
+  one_to_the_right = layouts.CopyBox { from: [0], to: [1], shape: [3] }
+  line.copy_box_within(one_to_the_right, edit letters)
+  Console.print(letters.utf8_lossy())  // aabc.
+}
+```
+
+It accepts just what `copy_box_to` would with that layout and storage on both sides, but duplicates neither the storage nor the box. Its time goes by the box, and its memory grows with neither.
 
 **The two places may overlap.** Each element still gets the item that its source held before the copy, because the moves are carried out from last to first where that's needed. Carrying out those of `box_moves_to` yourself, in their own order and in one storage, can smear the box.
 
@@ -113,7 +157,7 @@ These rules are proved, and so is that their calls accept just the arguments tha
 - After a copy, each element of the destination's box holds its source element's item. No other item has changed, and a refused copy changes nothing.
 - `copy_box_within` accepts just what `copy_box_to` does with that layout and storage on both sides. Each element of the destination's box then holds what its source held beforehand, even where the boxes overlap. No other item has changed, and a refused copy changes nothing.
 
-These rules are proved for any call that isn't refused. Which calls are refused is only tested. Some are refused although an answer exists, and NOTES.md says which may be.
+These rules are proved for any call that isn't refused. Which calls are refused is only tested. Some are refused although an answer exists, and this page and NOTES.md say which may be.
 - `Layout(sizes, strides, start)` has that shape, and each offset is the start plus the coordinates times the strides. In `row_major(sizes)`, each offset is its index.
 - A composed layout has the inner one's shape. At every index and every coordinate, it has exactly the offset that its two parts give in turn.
 - A reshape that's called free has the shape that was asked for, and every element's offset is what it was. One that needs a copy gives a packed layout of that shape, and all of the runs.
@@ -124,13 +168,9 @@ These rules are proved for any call that isn't refused. Which calls are refused 
 - If `is_contiguous` is true, the offsets count up by one.
 - If `is_safe_to_write` is true, no two elements share an offset. It's true of just the layouts that `index_of` accepts.
 
-Each claim is at the top of its function, and proved.stet has those that take several calls. They speak of `position`, `position_at` and `dimensions`, which `offset`, `at` and `shape` are proved to return.
-
-`stet add` proves again that nothing panics, which takes about a minute the first time. A user's first release also proves a few of the package's claims again.
-
 ## What's only tested
 The rest is compared with plain lists of offsets on small generated layouts. Near the limits of an Int, answers are checked, but few refusals are.
-- Valid calls in the second list above aren't refused, apart from those that NOTES.md says may be, and a refusal gives the right reason.
+- Valid calls in the second list above aren't refused, apart from those that this page or NOTES.md says may be, and a refusal gives the right reason.
 - If the outer layout merges to at most two leaves, a composition isn't refused when keeping or splitting the inner leaves will do, as they are or merged within every axis.
 - Outer layouts that merge to the same one compose and divide alike, with the same answer or the same refusal. Axes that merge to the same one are sliced and tiled alike.
 - A composition is nested as its inner layout is, with a group for each leaf that had to be split. The inner leaves are merged only if the call would otherwise be refused.
@@ -139,10 +179,28 @@ The rest is compared with plain lists of offsets on small generated layouts. Nea
 - `index_of` is none where no element is, and `is_contiguous` is true wherever it could be.
 - `is_safe_to_write` is true just where each stride steps past the smaller ones, or the layout is empty.
 - The time for moves goes by their number, however many leaves or axes there are, and a whole copy into a row-major layout has the source's runs.
-- Where no axis is nested, reordering or flipping both layouts alike at most doubles a copy's time. test/timed.sh runs the programs in timed/, which compare times.
+- Where no axis is nested, reordering or flipping both layouts alike at most doubles a copy's time.
 - `copy_box_within` gives the same reason for a refusal as `copy_box_to`, and small copies in a large picture are quick. Its memory was only measured by hand.
 - Merging joins all the leaves that it can.
-- The strides of `column_major`, the shapes of `grouped` and `axis`, and how the other results are nested below their top-level axes.
+- `column_major` has the right strides, `grouped` and `axis` have the right shapes, and the other results are nested as they should be below their top-level axes.
 - `parse` reads what it's given, and a printed layout reads back the same.
 
-Two scripts add the package to a new project. slow/adding.sh checks that nothing is warned of, and releases the example above. slow/strict_user.sh releases a program that says `must not panic` and calls every function. The gate doesn't run them, and a user's release can fail where the gate passes, so run both after a change to `gather`, a copy, a claim or a proof.
+## For maintainers
+A change has to pass the gate, which is `stet prove --thorough` and then `stet test --thorough --scripts`. NOTES.md has the rules that it must keep.
+
+### Where the code is
+layouts.stet is the public module, and its parts and private modules are in src/. Each file begins by saying what it holds. Those in src/proofs/ have only definitions for claims, and lemmas. The proofs/found/ at the top is Stet's own record of long searches.
+
+To learn how a copy works, read span, window, odometer, dial and walk, which find a box's offsets in one layout. Then read copy_checks, moves, copying, routing and shifting.
+
+Each claim is at the top of its function, and proved.stet has those that take several calls. They speak of `position`, `position_at` and `dimensions`, which `offset`, `at` and `shape` are proved to return.
+
+### Where the checks are
+| Folder | What it holds | Does the gate run it? |
+|-|-|-|
+| tests/ | The tests of the public calls. Their slow models and generators are in model.tests and boxes.tests. A private module's own tests are beside it in src/. | Yes |
+| timed/ | Programs that fail if a call is too slow. They share racing.stet. | Yes, through test/timed.sh |
+| test/ | The scripts that `stet test --scripts` runs. Stet would run a program here unoptimized and beside the others, so the timed ones stay out. | Yes |
+| slow/ | Scripts that add the package to a new project, as a user would. | No |
+
+slow/adding.sh checks that nothing is warned of, and releases this page's examples. slow/strict_user.sh releases a program that says `must not panic` and calls every function. A user's release can fail where the gate passes, so run both from the project's top after a change to `gather`, a copy, a claim, a proof or an example.

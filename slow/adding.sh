@@ -16,10 +16,21 @@ example() {
     "$package/README.md"
 }
 
-# The first example's last line closes `main`, so it's left off until these lines are in.
-example 1 | sed '$d' > src/main.stet
-cat >> src/main.stet <<'END'
+run() {
+  stet release
+  out/main >> ../printed
+}
 
+for number in 1 2 3 5; do
+  example "$number" > src/main.stet
+  run
+done
+
+# The fourth example is only a function, so it needs a program around it.
+cat > src/main.stet <<'END'
+import local/layouts
+
+fn main() {
   turned = layouts.row_major([2, 2]).transposed()
   words: List<Text> = ["a", "b", "c", "d"]
   Console.print("{turned.gather(words)} {turned.gather([0.5, 1.5, 2.5, 3.5])}")
@@ -30,18 +41,19 @@ cat >> src/main.stet <<'END'
 }
 
 END
-example 2 >> src/main.stet
+example 4 >> src/main.stet
+run
 
-stet release
-out/main > ../printed
 diff - ../printed <<'END'
-(2,4):(6,1)+7
-15
-(2,2):(1,6)+7
-4 from 7 to 0
-4 from 13 to 4
-....hihijknonopq..
-....hihhijkonnopq.
+(2,2):(4,1)+6
+10
+ghkl
+2:5+6
+2 from 6 to 0
+2 from 10 to 2
+.ab.
+.cd.
+aabc.
 ["a", "c", "b", "d"] [0.5, 2.5, 1.5, 3.5]
 [[1, 4, 1], [4, 1, 4]]
 END

@@ -5,7 +5,6 @@
 // half as often as the one after it, or less.
 import ./flat { Count }
 import ./odometer { Wheel, is_set, leaves_on }
-import ./proofs/lemmas
 import ./proofs/ranges { fits, highest, lowest }
 import ./span { Span, combinations, least, most, reached, row_is_in_range }
 

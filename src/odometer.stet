@@ -1,6 +1,5 @@
 // Visiting the elements of some leaves in order, without a division for each one.
 import ./flat { Count, Leaf, elements, travel }
-import ./proofs/lemmas
 import ./proofs/ranges { fits }
 
 // One digit of an index: how many steps have been taken along a leaf.

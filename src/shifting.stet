@@ -80,12 +80,25 @@ fn Layout.shift(self, box: CopyBox) -> Shift fails Problem {
   proof box_is_in_storage(self, box.to, box.shape)
   route = @route(self, box)
   mirror = if goes_later(box, route) { @mirror() } else { none }
-  along = take route else return @shift_by_index(box, mirror)
-  spec whole = along
-  proof route_has_an_image(along, mirror, self, box)
-  shift = along.shift(mirror)
-  proof shift_covers_its_route(shift, whole, self, box)
-  shift
+  if take route is some(along) {
+    spec given = along
+    proof route_has_an_image(along, mirror, self, box)
+    shift = along.shift(mirror)
+
+    // Each element goes to an offset that no later element is read from.
+    proof shift_on_route_is_safe(shift, given)
+    proof shift_covers_its_route(shift, given, self, box)
+    shift
+  } else {
+    shift = @shift_by_index(box, mirror)
+
+    // Each element goes to an index that no later element is read from. This can't be left to
+    // `shift_by_index`, whose precondition would have to compare two lists. A user's release would
+    // assume that that returns, and then couldn't meet `must not panic`.
+    proof shift_is_safe(shift, self, box)
+    proof shift_has_every_index(shift, self, box)
+    shift
+  }
 }
 
 // Whether a box goes to a later place: on its route if it has one, and otherwise by index.
@@ -107,43 +120,36 @@ fn Layout.mirror(self) -> Mirror? {
 
 fn Route.shift(take self, mirror: Mirror?) -> Shift {
   proved require @source.leaves == @destination.leaves and @has_image_in(mirror)
-  proved require (mirror is none) == (@destination.start <= @source.start)
-  claim result.moves.done() == 0 and result.goes_along(old self) and result.is_safe()
+  claim result.moves.done() == 0 and result.mirror == mirror and result.goes_along(old self)
 
-  spec route = self
-  seen = if mirror is some(ends) { @mirrored(ends) } else { self }
-  shift = Shift { moves: seen.moves(), mirror }
+  route = if mirror is some(ends) { @mirrored(ends) } else { self }
+  prove every count in 0..route.total() { route.from(count) >= 0 and route.to(count) >= 0 } by {
+    ranges.travel_is_in_range(route.source.leaves, count)
+    ranges.travel_is_in_range(route.destination.leaves, count)
+  }
 
-  // Each element goes to an offset that no later element is read from.
-  proof shift_on_route_is_safe(shift, route)
-  shift
+  Shift { moves: route.moves(), mirror }
 }
 
 fn Layout.shift_by_index(self, box: CopyBox, mirror: Mirror?) -> Shift {
-  proved require @has_places(box) and @never_overlaps() and @has_mirror(mirror)
-  proved require @size == 0 or (mirror is none) == (box.to <= box.from)
-  claim result.moves.done() == 0 and result.goes_by_index(self, box) and result.is_safe()
-  claim result.covers(self, box)
+  proved require @has_places(box) and @has_mirror(mirror)
+  claim result.moves.done() == 0 and result.mirror == mirror and result.goes_by_index(self, box)
 
   proof box_is_in_storage(self, box.from, box.shape)
   proof box_is_in_storage(self, box.to, box.shape)
-  moves = if mirror is none {
-    @moves_by_index(self, box)
-  } else {
-    image = @mirrored_box(box)
-    proof box_is_mirrored(self, box.from, image.from, box.shape)
-    proof box_is_mirrored(self, box.to, image.to, box.shape)
-    proof box_is_in_storage(self, image.from, box.shape)
-    proof box_is_in_storage(self, image.to, box.shape)
-    @moves_by_index(self, image)
+  if mirror is none { return Shift { moves: @moves_by_index(self, box), mirror } }
+
+  image = CopyBox {
+    from: @mirrored_corner(box.from, box.shape),
+    to: @mirrored_corner(box.to, box.shape),
+    shape: box.shape,
   }
 
-  shift = Shift { moves, mirror }
-
-  // Each element goes to an index that no later element is read from.
-  proof shift_is_safe(shift, self, box)
-  proof shift_has_every_index(shift, self, box)
-  shift
+  proof box_is_mirrored(self, box.from, image.from, box.shape)
+  proof box_is_mirrored(self, box.to, image.to, box.shape)
+  proof box_is_in_storage(self, image.from, box.shape)
+  proof box_is_in_storage(self, image.to, box.shape)
+  Shift { moves: @moves_by_index(self, image), mirror }
 }
 
 Shift is Iterator {
@@ -180,6 +186,7 @@ fn Route.mirrored(take self, mirror: Mirror) -> Route {
   spec last = route.total() - 1
 
   proved require @source.leaves == @destination.leaves and @has_image_in(mirror)
+  claim result.has_image_in(mirror)
   claim result.total() == route.total() and every count in 0..route.total() {
     result.from(count) == image_in(mirror, route.from(last - count))
       and result.to(count) == image_in(mirror, route.to(last - count))
@@ -191,16 +198,6 @@ fn Route.mirrored(take self, mirror: Mirror) -> Route {
   @source.start = mirror.image_of(@source.start, length)
   @destination.start = mirror.image_of(@destination.start, length)
   self
-}
-
-fn Layout.mirrored_box(self, box: CopyBox) -> CopyBox {
-  proved require @has_places(box)
-
-  CopyBox {
-    from: @mirrored_corner(box.from, box.shape),
-    to: @mirrored_corner(box.to, box.shape),
-    shape: box.shape,
-  }
 }
 
 // The corner of a box that's as far from the end of each axis as this one is from its beginning.

@@ -17,7 +17,7 @@ spec fn Track.has_image_in(self, mirror: Mirror?) -> Bool {
 }
 
 spec fn Route.has_image_in(self, mirror: Mirror?) -> Bool {
-  @source.has_image_in(mirror) and @destination.has_image_in(mirror)
+  @source.size() == @total() and @source.has_image_in(mirror) and @destination.has_image_in(mirror)
 }
 
 // Where the element that's copied after `count` others comes from, and where it goes.
