@@ -124,9 +124,7 @@ pub fn Layout.flattened(self) -> Layout {
 
 fn Layout.axes(self) -> List<Axis> {
   claim result == @parts()
-  claim every axis in 0..result.size { fits(@start, result[axis].leaves) } by {
-    part_fits(self, axis)
-  }
+  claim every axis in 0..result.size { fits(@start, result[axis].leaves) }
 
   var axes = List<Axis>()
   axes.reserve(@rank())

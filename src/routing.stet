@@ -128,7 +128,6 @@ fn Route.moves_along(self, rank: Int) -> Moves {
 
   proof ranges.slice_is_within(@source.leaves, 0, rank)
   proof ranges.slice_is_within(@destination.leaves, 0, rank)
-  proof lemmas.elements_of_slices(@destination.leaves, rank)
   proof lemmas.same_sizes_same_elements(@source.leaves[..rank], @destination.leaves[..rank])
   Moves {
     source: Walk(windows.whole(@source.start, @source.leaves[..rank])),

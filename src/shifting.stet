@@ -76,8 +76,11 @@ fn Layout.shift(self, box: CopyBox) -> Shift fails Problem {
   claim if succeeds { result.is_below(@storage_size) }
 
   @check_move(self, box)
+
+  // Both places are in the storage, so any shift that covers the box stays there.
   proof box_is_in_storage(self, box.from, box.shape)
   proof box_is_in_storage(self, box.to, box.shape)
+
   route = @route(self, box)
   mirror = if goes_later(box, route) { @mirror() } else { none }
   if take route is some(along) {
@@ -123,6 +126,8 @@ fn Route.shift(take self, mirror: Mirror?) -> Shift {
   claim result.moves.done() == 0 and result.mirror == mirror and result.goes_along(old self)
 
   route = if mirror is some(ends) { @mirrored(ends) } else { self }
+
+  // A shift needs offsets that aren't negative, and a route's tracks fit as layouts do.
   prove every count in 0..route.total() { route.from(count) >= 0 and route.to(count) >= 0 } by {
     ranges.travel_is_in_range(route.source.leaves, count)
     ranges.travel_is_in_range(route.destination.leaves, count)
@@ -181,6 +186,7 @@ Shift is Iterator {
 }
 
 // The route of the box's mirror image, which has the same leaves and begins somewhere else.
+// Routing the mirrored box would give the same, but building that box would slow down small copies.
 fn Route.mirrored(take self, mirror: Mirror) -> Route {
   spec route = old self
   spec last = route.total() - 1

@@ -82,7 +82,6 @@ pub fn whole(start: Int, leaves: [Leaf]) -> Window {
     invariant every index: Count { reached(spans, index) == travel(leaves[..at], index) }
 
     proof ranges.of_one(leaves, at)
-    proof ranges.slice_is_within(leaves, at, at + 1)
     prove leaves[at..at + 1] == [leaf]
     spans.push(Span.of_leaf(leaf))
   }

@@ -170,7 +170,6 @@ proof fn image_is_in_storage(layout: Layout, mirror: Mirror?, corner: [Int], sha
     box_has_different_elements(corner, shape, sizes, index, index)
     element = index_at(point_in(corner, shape, index), sizes)
     lemmas.travel_is_symmetric(layout.leaves, element)
-    prove 0 <= layout.position(layout.size - 1 - element) < layout.storage_size
   }
 }
 
@@ -185,18 +184,14 @@ proof fn track_is_mirrored(track: Track, mirror: Mirror) {
   claim 0 <= start and image_in(mirror, track.start) < Int.max_value()
   claim every count in 0..track.size() {
     start + travel(track.leaves, count) == image_in(mirror, track.at(last - count))
-  } by {
-    lemmas.travel_is_symmetric(track.leaves, count)
   }
 
-  prove track.at(0) == track.start
   climbing_leaves_rise(track.leaves, last, last)
   ranges.ends_are_reached(track.leaves)
   prove every count in 0..track.size() {
     0 <= start + travel(track.leaves, count) < Int.max_value()
   } by {
     lemmas.travel_is_symmetric(track.leaves, count)
-    prove 0 <= image_in(mirror, track.at(last - count)) < Int.max_value()
   }
 }
 
