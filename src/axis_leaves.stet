@@ -1,8 +1,8 @@
 // Cutting a layout's leaves into its top-level axes, without copying them.
 //
 // `axes` copies each axis's leaves and outline, which is what a view needs. A call that only reads
-// the leaves should use `leaves_by_axis`. Through `axes`, `shape` and `window` slow down small
-// copies.
+// the leaves should use `leaves_by_axis`. Small copies would be slower if `shape` and `window`
+// called `axes`.
 part of layouts
 
 // The leaves of each top-level axis in turn. `leaves` and `outlines` are those still to come.

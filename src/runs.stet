@@ -9,10 +9,6 @@ pub data Run { offset: Int, index: Int, size: Int }
 //
 // If the fastest merged leaf has a stride of 1, its elements make a row, and otherwise each element
 // is a row by itself. The other leaves are the wheels of an odometer that goes from row to row.
-//
-// A `Walk` would find the same runs, but more slowly. It needs spans and dials because a box can
-// begin and end inside a nested axis. Runs take every leaf whole, so plain wheels will do, and
-// those cost less to set up and to turn.
 pub type Runs {
   source: ProofOnly<Layout>,
   wheels: List<Wheel>,
@@ -96,6 +92,9 @@ pub Runs is Iterator {
   }
 }
 
+// A `Walk` would find the same runs, but more slowly. It needs spans and dials because a box can
+// begin and end inside a nested axis. Runs take every leaf whole, so plain wheels will do, and
+// those cost less to set up and to turn.
 fn Runs.advance(edit self) {
   proved require @index < @end
   claim @index > old @index and @end == old @end

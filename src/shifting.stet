@@ -159,6 +159,7 @@ fn Layout.shift_by_index(self, box: CopyBox, mirror: Mirror?) -> Shift {
 
 Shift is Iterator {
   fn next(edit self) -> Move? {
+    // This shows that a loop over a shift ends.
     claim @moves.source.window.size == old @moves.source.window.size
       and (result is none
         or old @moves.source.index < @moves.source.index
